@@ -1,0 +1,126 @@
+// Reads one settings file, keeping its comments and its spacing.
+
+pub const byte_order_mark = "\u{feff}"
+
+// `statement` and `remark` together are the line as it was written.
+pub data Setting {
+  key: Str,
+  value: Str,
+  statement: Str,
+  remark: Str = "",          // whatever follows the value: spaces, and perhaps a comment
+  comments: List<Str> = [],  // the comment lines directly above it
+  is_pinned: Bool = false,
+}
+
+// A loose line is blank, or is a comment that belongs to no setting.
+pub type Item = setting(Setting) | loose(Str)
+
+pub data Document { items: List<Item> = [], newline: Str = "\n", has_byte_order_mark: Bool = false }
+
+pub table Mistake | message: Str {
+  no_equals       | "expected `key = value`, a comment or a blank line"
+  bad_key         | "a key is made of letters, digits, `_`, `-` and `.`"
+  repeated_key    | "this key is already set in this file"
+  stray_pin       | "this @pin isn't directly above a setting"
+  stray_return    | "a carriage return isn't followed by a line feed"
+}
+
+pub data SyntaxError { line_number: Int, mistake: Mistake }
+
+pub fn parse(text: Str) -> Document {
+  var items = List<Item>(), keys = Set<Str>()
+  lines = text.trim_prefix(byte_order_mark).lines()
+  var first_comment = 0  // The lines from here to the current one are all comments.
+  for at, line in lines {
+    line_number = at + 1
+    if line.has('\r') { fail SyntaxError { line_number, mistake: :stray_return } }
+    if is_comment(line) { continue }
+
+    if line.is_blank() {
+      items.append(loose_lines(lines, first_comment, at + 1))
+    } else {
+      setting = parse_setting(line, lines[first_comment..at]) catch mistake {
+        fail SyntaxError { line_number, mistake }
+      }
+
+      if keys.has(setting.key) { fail SyntaxError { line_number, mistake: :repeated_key } }
+      keys.add(setting.key)
+      items.push(:setting(setting))
+    }
+
+    first_comment = at + 1
+  }
+
+  items.append(loose_lines(lines, first_comment, lines.size))
+  Document {
+    items,
+    newline: if text.cut('\n').0.ends_with("\r") { "\r\n" } else { "\n" },
+    has_byte_order_mark: text.starts_with(byte_order_mark),
+  }
+}
+
+pub fn is_comment(line: Str) -> Bool { line.trim_start().starts_with("#") }
+
+// A pin that holds nothing is refused, since its author believes that some line is safe.
+fn loose_lines(lines: [Str], start: Int, end: Int) -> List<Item> {
+  for at in start..end {
+    if lines[at].trim().trim_chars("#").trim().lower_ascii().starts_with("@pin") {
+      fail SyntaxError { line_number: at + 1, mistake: :stray_pin }
+    }
+  }
+
+  lines[start..end].map(line => Item.loose(line))
+}
+
+const key_chars = ascii_set_where(c => c is 'a'..='z' | 'A'..='Z' | '0'..='9' | '_' | '-' | '.')
+
+fn parse_setting(line: Str, comments: [Str]) -> Setting {
+  (before, some(after)) = line.cut('=') else fail Mistake.no_equals
+  key = before.trim()
+  if key.is_empty() or key.skip(0, key_chars) < key.size { fail Mistake.bad_key }
+
+  value = after[..comment_start(after.trim_end())].trim_end()
+  value_end = before.size + 1 + value.size
+  Setting {
+    key,
+    value: value.trim_start(),
+    statement: line[..value_end],
+    remark: line[value_end..],
+    comments,
+    is_pinned: mentions_pin(line) or comments.any(mentions_pin),
+  }
+}
+
+// Finds a `#` that stands alone, outside quotes, with text after it, or else the end.
+//
+// Anything doubtful stays in the value. Taking a comment for part of a value only misses a
+// saving, but the opposite mistake would merge values that differ.
+fn comment_start(text: Str) -> Int {
+  var open_quote: u8? = none, is_escaped = false
+  for at, byte in text.bytes {
+    previous: u8 = if at == 0 { ' ' } else { text[at - 1] }
+    if is_escaped or byte == '\\' {
+      is_escaped = not is_escaped
+    } else if open_quote is some(quote) {
+      if byte == quote { open_quote = none }
+    } else if byte == '"' or (byte == '\'' and not is_alphanumeric(previous)) {
+      open_quote = byte
+    } else if byte == '#' and previous.is_space() and text.get(at + 1)?.is_space() == true {
+      return at
+    }
+  }
+
+  text.size
+}
+
+// An address such as ops@pinewood.example isn't a pin.
+fn mentions_pin(line: Str) -> Bool {
+  for at, byte in line.bytes {
+    if byte != '@' or (at > 0 and is_alphanumeric(line[at - 1])) { continue }
+    if line.bytes[at..].first_items(4).equals_no_case_ascii("@pin") { return true }
+  }
+
+  false
+}
+
+fn is_alphanumeric(byte: u8) -> Bool { byte.is_letter() or byte.is_digit() }

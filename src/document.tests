@@ -1,0 +1,59 @@
+fn last_setting(text: Str) -> Setting {
+  some(:setting(setting)) = parse(text).items.last() else panic("it doesn't end with a setting")
+  setting
+}
+
+test "a value ends at a # that stands alone outside quotes" {
+  for (line, value) in [
+    ("fee=3", "3"),
+    ("  fee =\t3  ", "3"),
+    ("fee = 3  # by law", "3"),
+    ("fee =", ""),
+    ("fee = # none yet", ""),
+    ("rule = a=b", "a=b"),
+    ("color = #ff0000 # red", "#ff0000"),
+    ("sign = Gate #4", "Gate #4"),
+    ("dial = #", "#"),
+    (`sign = "Gate # 4" # north`, `"Gate # 4"`),
+    (`sign = 'Gate # 4'`, `'Gate # 4'`),
+    (`sign = "a \" # b"`, `"a \" # b"`),
+    ("sign = driver's café # north", "driver's café"),
+  ] {
+    setting = last_setting(line)
+    expect setting.value == value
+    expect setting.statement + setting.remark == line
+  }
+}
+
+test "only the comments directly above a setting belong to it" {
+  expect last_setting("# header\n\n# one\n  # two\nfee = 3\n").comments == ["# one", "  # two"]
+}
+
+test "@pin pins a line, from above it or beside it" {
+  pinned = each("a = 1 # @pin", "a = 1 #@pin", "# audit (@PIN)\n# more\na = 1", "#@pinned\na = 1")
+  expect last_setting(pinned).is_pinned
+  expect not last_setting("# ask ops@pinewood.example\na = 1").is_pinned
+  expect not last_setting("# Write @pin to keep a line.\n\na = 1").is_pinned
+}
+
+test "a mistake is reported with its line" {
+  expect parse("a = 1\n[zone]\n") fails SyntaxError { line_number: 2, mistake: :no_equals }
+  expect parse(each("= 1", "a b = 1")) fails SyntaxError { line_number: 1, mistake: :bad_key }
+  expect parse("a = 1\n\na = 1") fails SyntaxError { line_number: 3, mistake: :repeated_key }
+  expect parse("# @pin\n\na = 1") fails SyntaxError { line_number: 1, mistake: :stray_pin }
+  expect parse("a = 1\n# @pin") fails SyntaxError { line_number: 2, mistake: :stray_pin }
+  expect parse("# c\ra = 1\r") fails SyntaxError { line_number: 1, mistake: :stray_return }
+}
+
+test "a file from Windows is understood" {
+  text = "\u{feff}a = 1\r\n"
+  expect parse(text).newline == "\r\n" and parse(text).has_byte_order_mark
+  expect last_setting(text) == Setting { key: "a", value: "1", statement: "a = 1" }
+}
+
+test "any value is read without losing a byte" (rest: Text) {
+  line = "a =" + rest.replace("\n", " ").replace("\r", " ")
+  setting = last_setting(line)
+  expect setting.statement + setting.remark == line
+  expect setting.remark.is_blank() or is_comment(setting.remark)
+}
