@@ -1,0 +1,111 @@
+// The changes to one file, and the text that they produce.
+import ./document { Document, Setting, byte_order_mark, is_comment }
+
+// Each part is by key.
+pub data Edits {
+  stated: Map<Str, Setting> = Map(),  // lines to add, or to put in place of the file's own
+  removed: Set<Str> = Set(),
+  unused: Set<Str> = Set(),  // removed or replaced lines whose comments have nowhere to go
+}
+
+pub fn Edits.is_empty(self) -> Bool { @stated.is_empty() and @removed.is_empty() }
+
+pub fn Edits.apply(self, original: Document) -> Text {
+  var lines = List<Text>(), written = Set<Str>(), follows_removal = false
+  for item in original.items {
+    match item {
+      :loose(line) => {
+        // Removing a whole paragraph would leave two gaps in a row.
+        if follows_removal and line.is_blank() and ends_with_gap(lines) { continue }
+        lines.push(line)
+        follows_removal = false
+      }
+      :setting(setting) => {
+        follows_removal = @removed.has(setting.key)
+        if @unused.has(setting.key) and (follows_removal or @stated.has(setting.key)) {
+          leave_comments(edit lines, setting)
+        }
+
+        if @stated.get(setting.key) is some(replacement) {
+          add_setting(edit lines, replacement)
+          written.add(setting.key)
+        } else if not follows_removal {
+          add_setting(edit lines, setting)
+        }
+      }
+    }
+  }
+
+  while follows_removal and not lines.is_empty() and ends_with_gap(lines) { _ = lines.pop() }
+
+  for key, setting in @stated {
+    if written.has(key) { continue }
+
+    // Without a gap, a comment that ends the file would become this setting's.
+    if not ends_with_gap(lines) {
+      if is_comment(lines[lines.size - 1]) or not setting.comments.is_empty() { lines.push("") }
+    }
+
+    add_setting(edit lines, setting)
+  }
+
+  var text: Text = if original.has_byte_order_mark { byte_order_mark } else { "" }
+  for line in lines { text.add("{line}{original.newline}") }
+  text
+}
+
+fn ends_with_gap(lines: [Text]) -> Bool { lines.last()?.is_blank() else true }
+
+fn add_setting(edit lines: List<Text>, setting: Setting) {
+  for comment in setting.comments { lines.push(comment) }
+  lines.push(setting.statement + setting.remark)
+}
+
+// Keeps a deleted line's comments, says what they were about, and parts them from the next line.
+fn leave_comments(edit lines: List<Text>, setting: Setting) {
+  if setting.comments.is_empty() and setting.remark.is_blank() { return }
+  for comment in setting.comments { lines.push(comment) }
+  lines.push("# Removed, as no zone used it: {setting.statement.trim_start()}{setting.remark}")
+  lines.push("")
+}
+
+// Gives a setting the comments of the lines that it takes over from, and keeps repeats just once.
+// Comments are compared as whole blocks, since a line of one may make no sense without the rest.
+pub fn with_comments_of(heir: Setting, sources: [Setting]) -> Setting {
+  claim result.statement == heir.statement
+  claim if heir.is_pinned { result.remark == heir.remark }
+
+  var merged = copy heir, seen = Set<Text>()
+  own = block_text(heir.comments)
+  seen.add(block_text([heir.remark]))
+  for source in sources {
+    if is_new(block_text(source.comments), own, edit seen) {
+      merged.comments.extend(source.comments)
+    }
+
+    if source.remark.is_blank() or not is_new(block_text([source.remark]), own, edit seen) {
+      continue
+    }
+
+    if merged.remark.is_blank() and not heir.is_pinned {
+      merged.remark = source.remark
+    } else {
+      merged.comments.push(source.remark.trim())
+    }
+  }
+
+  merged
+}
+
+fn is_new(block: Str, own: Str, edit seen: Set<Text>) -> Bool {
+  if seen.has(block) { return false }
+  seen.add(block)
+  not own.contains(block)
+}
+
+// There's a newline at both ends, so one block only contains another by whole lines.
+fn block_text(comments: [Str]) -> Text {
+  var text = "\n"
+  for comment in comments { text.add("{comment.trim()}\n") }
+  text
+}
