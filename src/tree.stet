@@ -1,0 +1,61 @@
+// The countries, cities and zones that a folder's files describe.
+import ./document { Document, Mistake }
+
+pub const extension = ".conf"
+
+// Each file's text, by its name in the folder, such as us/nyc/jfk.conf.
+pub type Files = Map<Text, Text>
+
+pub type Level = country | city | zone
+
+// A position in `Tree.places`.
+pub type PlaceId = Size
+
+// A country or a city that has no file yet has an empty document.
+pub data Place {
+  file: Text,
+  level: Level,
+  document: Document = Document {},
+  children: List<PlaceId> = [],
+}
+
+pub data Tree { places: List<Place> = [], countries: List<PlaceId> = [] }
+
+pub type BadFile = too_deep(file: Text) | syntax(file: Text, line_number: Int, mistake: Mistake)
+
+pub fn BadFile.message(self) -> Text {
+  match self {
+    :too_deep(file) => "{file}: this is deeper than COUNTRY/CITY/ZONE{extension}"
+    :syntax(file, line_number, mistake) => "{file}:{line_number}: {mistake.message}"
+  }
+}
+
+pub fn parse(files: Files) -> Tree {
+  var tree = Tree {}, ids = Map<Text, PlaceId>()
+  for file, text in files {
+    if file.count("/") >= Level.all.size { fail BadFile.too_deep(file) }
+    id = tree.find_or_add(file.trim_suffix(extension), edit ids)
+    tree.places[id].document = document.parse(text) catch e {
+      fail BadFile.syntax(file, e.line_number, e.mistake)
+    }
+  }
+
+  tree
+}
+
+// Takes a name such as us/nyc, and also adds the places above it.
+fn Tree.find_or_add(edit self, name: Str, edit ids: Map<Text, PlaceId>) -> PlaceId {
+  if ids.get(name) is some(known) { return known }
+
+  id = @places.size
+  ids[name] = id
+  @places.push(Place { file: name + extension, level: Level.all[name.count("/")] })
+  if name.find_last('/') is some(slash) {
+    parent = @find_or_add(name[..slash], edit ids)
+    @places[parent].children.push(id)
+  } else {
+    @countries.push(id)
+  }
+
+  id
+}
