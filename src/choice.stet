@@ -27,10 +27,21 @@ data Choice { value: Value?, gain: Cost }
 pub fn best_value(place: Layout, was_inherited: Value?, inherited: Value?) -> Value? {
   below = savings_below(place, was_inherited)
   best = best_choice(place, below)
-  gain_without_line = if inherited is some(value) { below.get(value) else Cost {} } else { Cost {} }
+  gain_without_line = saving_of(inherited, below)
 
-  // A tie leaves the line to the places below, so a value goes no higher than it pays to.
+  // A line that's already here wins a tie, so that a child's copy is deleted and not the original.
+  if place.line is some(own) {
+    gain = saving_of(own.value, below).minus(cost_of_stating(place, own.value))
+    if gain >= best.gain and gain >= gain_without_line { return own.value }
+  }
+
+  // A new line loses a tie, so a value goes no higher than it pays to.
   if best.gain > gain_without_line { best.value } else { none }
+}
+
+fn saving_of(passed_on: Value?, below: Map<Value, Cost>) -> Cost {
+  value = passed_on else return Cost {}
+  below.get(value) else Cost {}
 }
 
 fn best_choice(place: Layout, below: Map<Value, Cost>) -> Choice {

@@ -28,3 +28,7 @@ test "a country counts the cities that it spares a line, and not their zones" {
 test "a value that only one city uses isn't lifted to the country" {
   expect best_value(Layout { line: none, children: [city(none, [1, 1])] }, none, none) is none
 }
+
+test "a city keeps a line that its only zone repeats" {
+  expect best_value(city(1, [1]), none, none) == 1
+}
