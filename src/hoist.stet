@@ -1,0 +1,126 @@
+// Rearranges every setting in a tree, and works out the edits that each file needs.
+import ./document { Setting }
+import ./edits { Edits, with_comments_of }
+import ./layout { Layout, Line, Value }
+import ./rearrange { rearranged }
+import ./tree { PlaceId, Tree }
+
+// How many lines state a setting, in the whole tree.
+pub data Tally { before: Int = 0, after: Int = 0 }
+
+// `edits` has an item for each place, and `tallies` has one for each key.
+pub data Hoisting { edits: List<Edits>, tallies: Map<Text, Tally> = Map() }
+
+// The lines that state one setting in one country.
+type Lines = Map<PlaceId, Setting>
+
+pub fn hoist(tree: Tree) -> Hoisting {
+  var hoisting = Hoisting { edits: List.filled(tree.places.size, Edits {}) }
+  for country in tree.countries {
+    var by_key = Map<Str, Lines>()
+    collect_lines(tree, country, edit by_key)
+    for key, lines in by_key {
+      line_count = hoist_setting(tree, country, lines, edit hoisting.edits)
+      edit tally = hoisting.tallies.get_or_insert(key, Tally {})
+      tally.before += lines.size
+      tally.after += line_count
+    }
+  }
+
+  hoisting
+}
+
+fn collect_lines(tree: Tree, id: PlaceId, edit by_key: Map<Str, Lines>) {
+  from tree
+
+  for item in tree.places[id].document.items {
+    if item is :setting(setting) { by_key.get_or_insert(setting.key, Map())[id] = setting }
+  }
+
+  for child in tree.places[id].children { collect_lines(tree, child, edit by_key) }
+}
+
+// Returns the number of lines that the setting ends up with.
+fn hoist_setting(tree: Tree, country: PlaceId, lines: Lines, edit edits: List<Edits>) -> Int {
+  from lines
+
+  // Some zone always needs a setting's only line, so don't walk the country for it.
+  if lines.size == 1 { return 1 }
+
+  var values = Map<Str, Value>()
+  was = layout_of(tree, country, lines, edit values)
+  now = rearranged(was)
+  if now != was {
+    var handover = Handover {}
+    handover.follow(tree, country, was, now, Suppliers {})
+    handover.add_edits(lines, edit edits)
+  }
+
+  now.line_count()
+}
+
+fn layout_of(tree: Tree, id: PlaceId, lines: Lines, edit values: Map<Str, Value>) -> Layout {
+  from lines
+
+  var place = Layout { line: none }
+  if lines.get(id) is some(setting) {
+    value = values.get_or_insert(setting.value, values.size)
+    place.line = Line { value, is_pinned: setting.is_pinned }
+  }
+
+  for child in tree.places[id].children {
+    place.children.push(layout_of(tree, child, lines, edit values))
+  }
+
+  place
+}
+
+// The places whose lines give a zone its value, before and after.
+data Suppliers { was: PlaceId? = none, now: PlaceId? = none }
+
+// Which lines take over from which. Comments follow the zones: those of a line that goes are
+// given to each line that now supplies one of its zones.
+type Handover {
+  kept: Set<PlaceId> = Set(),
+  used: Set<PlaceId> = Set(),                   // the old lines that supplied a zone
+  sources: Map<PlaceId, Set<PlaceId>> = Map(),  // for each line, its zones' old suppliers
+}
+
+fn Handover.follow(edit self, tree: Tree, id: PlaceId, was: Layout, now: Layout, above: Suppliers) {
+  var suppliers = above
+  if was.line is not none { suppliers.was = id }
+  if now.line is not none { suppliers.now = id }
+  if was.line is not none and now.line == was.line { @kept.add(id) }
+
+  children = tree.places[id].children
+  for i, child in children {
+    @follow(tree, child, was.children[i], now.children[i], suppliers)
+  }
+
+  if children.is_empty() and suppliers.was is some(source) {
+    heir = suppliers.now else panic("a zone that had a value still has one")
+    @used.add(source)
+    @sources.get_or_insert(heir, Set()).add(source)
+  }
+}
+
+fn Handover.add_edits(self, lines: Lines, edit edits: List<Edits>) {
+  from lines
+
+  for id, sources in @sources {
+    heir = if @kept.has(id) { lines[id] } else { without_comments(lines[sources.keys()[0]]) }
+    leaving = sources.keys().filter(source => not @kept.has(source)).map(source => lines[source])
+    setting = with_comments_of(heir, leaving)
+    if not @kept.has(id) or setting != heir { edits[id].stated[setting.key] = setting }
+  }
+
+  for id, setting in lines {
+    if @kept.has(id) { continue }
+    if not @sources.has(id) { edits[id].removed.add(setting.key) }
+    if not @used.has(id) { edits[id].unused.add(setting.key) }
+  }
+}
+
+fn without_comments(setting: Setting) -> Setting {
+  Setting { key: setting.key, value: setting.value, statement: setting.statement.trim_start() }
+}

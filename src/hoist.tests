@@ -1,0 +1,87 @@
+import ./helpers { files_of }
+
+// `changed` lists just the files that are edited.
+fn expect_hoist(given: [(Str, Str)], changed: [(Str, Str)]) {
+  files = files_of(given)
+  parsed = tree.parse(files)
+  var found = Map<Text, Text>()
+  for id, changes in hoist(parsed).edits {
+    place = parsed.places[id]
+    if not changes.is_empty() { found[place.file] = changes.apply(place.document) }
+  }
+
+  expect found == files_of(changed)
+}
+
+test "comments go up with their setting, into a new file if need be" {
+  expect_hoist(
+    [("c/t/a.conf", "# by law\nfee = 3\n"), ("c/t/b.conf", "# by law\nfee=3 # net\nid = 2\n")],
+    [("c/t.conf", "# by law\nfee = 3 # net\n"), ("c/t/a.conf", ""), ("c/t/b.conf", "id = 2\n")],
+  )
+}
+
+test "a redundant line's comment goes to the line that it repeated" {
+  expect_hoist(
+    [("c.conf", "# usual\nfee = 3\n"), ("c/t/a.conf", "# agreed in May\nfee = 3\n")],
+    [("c.conf", "# usual\n# agreed in May\nfee = 3\n"), ("c/t/a.conf", "")],
+  )
+}
+
+test "comments go down to the override that takes over a parent's old value" {
+  expect_hoist(
+    [
+      ("c/t.conf", "# old rate\nfee = 2\n"),
+      ("c/t/a.conf", "# new rate\nfee = 3\n"),
+      ("c/t/b.conf", "fee = 3\n"),
+      ("c/t/d.conf", ""),
+    ],
+    [
+      ("c/t.conf", "# new rate\nfee = 3\n"),
+      ("c/t/a.conf", ""),
+      ("c/t/b.conf", ""),
+      ("c/t/d.conf", "# old rate\nfee = 2\n"),
+    ],
+  )
+}
+
+test "an override of a pinned value isn't pinned itself" {
+  expect_hoist(
+    [
+      ("c.conf", "fee = 2 # @pin\n"),
+      ("c/t/a.conf", "fee = 3\n"),
+      ("c/t/b.conf", "fee = 3\n"),
+      ("c/t/c.conf", "fee = 3\n"),
+      ("c/t/d.conf", ""),
+    ],
+    [
+      ("c/t.conf", "fee = 3\n"),
+      ("c/t/a.conf", ""),
+      ("c/t/b.conf", ""),
+      ("c/t/c.conf", ""),
+      ("c/t/d.conf", "fee = 2\n"),
+    ],
+  )
+}
+
+test "a line that no zone uses is deleted, but not its comment" {
+  expect_hoist(
+    [("c.conf", "# usual\nfee = 2\n"), ("c/t/a.conf", "fee = 3\n")],
+    [("c.conf", "# usual\n# Removed, as no zone used it: fee = 2\n")],
+  )
+}
+
+test "a city with no zones keeps its settings, set or unset" {
+  expect_hoist([("c/new.conf", "tip = 1"), ("c/t.conf", "fee = 3"), ("c/u.conf", "fee = 3")], [])
+}
+
+test "countries share nothing, and values are compared as they're written" {
+  expect_hoist([("c.conf", "fee = 3"), ("d.conf", "fee = 3")], [])
+  expect_hoist([("c/t/a.conf", "fee = 3"), ("c/t/b.conf", "fee = 3.0")], [])
+}
+
+test "tallies add up over the countries" {
+  files = files_of([("c.conf", "fee = 3"), ("c/t.conf", "fee = 3"), ("d.conf", "fee = 4\nid = 1")])
+  tallies = hoist(tree.parse(files)).tallies
+  expect tallies.get("fee") == Tally { before: 3, after: 2 }
+  expect tallies.get("id") == Tally { before: 1, after: 1 }
+}
