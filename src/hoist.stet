@@ -78,8 +78,8 @@ fn layout_of(tree: Tree, id: PlaceId, lines: Lines, edit values: Map<Str, Value>
 // The places whose lines give a zone its value, before and after.
 data Suppliers { was: PlaceId? = none, now: PlaceId? = none }
 
-// Which lines take over from which. Comments follow the zones: those of a line that goes are
-// given to each line that now supplies one of its zones.
+// Which lines take over from which. Comments follow the zones: an old line's are given to each
+// line that now supplies one of its zones.
 type Handover {
   kept: Set<PlaceId> = Set(),
   used: Set<PlaceId> = Set(),                   // the old lines that supplied a zone
@@ -109,8 +109,10 @@ fn Handover.add_edits(self, lines: Lines, edit edits: List<Edits>) {
 
   for id, sources in @sources {
     heir = if @kept.has(id) { lines[id] } else { without_comments(lines[sources.keys()[0]]) }
-    leaving = sources.keys().filter(source => not @kept.has(source)).map(source => lines[source])
-    setting = with_comments_of(heir, leaving)
+
+    // A pinned line's comments aren't copied, since they'd pin the copy.
+    donors = sources.filter(source => source != id and not lines[source].is_pinned)
+    setting = with_comments_of(heir, donors.map(source => lines[source]))
     if not @kept.has(id) or setting != heir { edits[id].stated[setting.key] = setting }
   }
 

@@ -44,10 +44,12 @@ test "comments go down to the override that takes over a parent's old value" {
   )
 }
 
-test "an override of a pinned value isn't pinned itself" {
+test "an override copies the comments of a line that stays, unless that's pinned" {
+  (line, override) = each(("fee = 2 # why\n", "fee = 2 # why\n"), ("fee = 2 # @pin\n", "fee = 2\n"))
   expect_hoist(
     [
-      ("c.conf", "fee = 2 # @pin\n"),
+      ("c.conf", line),
+      ("c/other.conf", ""),
       ("c/t/a.conf", "fee = 3\n"),
       ("c/t/b.conf", "fee = 3\n"),
       ("c/t/c.conf", "fee = 3\n"),
@@ -58,7 +60,7 @@ test "an override of a pinned value isn't pinned itself" {
       ("c/t/a.conf", ""),
       ("c/t/b.conf", ""),
       ("c/t/c.conf", ""),
-      ("c/t/d.conf", "fee = 2\n"),
+      ("c/t/d.conf", override),
     ],
   )
 }
