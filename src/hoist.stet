@@ -34,7 +34,7 @@ fn collect_lines(tree: Tree, id: PlaceId, edit by_key: Map<Str, Lines>) {
   from tree
 
   for item in tree.places[id].document.items {
-    if item is :setting(setting) { by_key.get_or_insert(setting.key, Map())[id] = setting }
+    if item is :setting(setting) { by_key.get_or_insert(setting.key, Map())[id] = copy setting }
   }
 
   for child in tree.places[id].children { collect_lines(tree, child, edit by_key) }
@@ -112,7 +112,7 @@ fn Handover.add_edits(self, lines: Lines, edit edits: List<Edits>) {
 
     // A pinned line's comments aren't copied, since they'd pin the copy.
     donors = sources.filter(source => source != id and not lines[source].is_pinned)
-    setting = with_comments_of(heir, donors.map(source => lines[source]))
+    setting = with_comments_of(heir, donors.map(source => copy lines[source]))
     if not @kept.has(id) or setting != heir { edits[id].stated[setting.key] = setting }
   }
 

@@ -29,12 +29,10 @@ pub fn waves(files: tree.Files, parsed: Tree, all_edits: [Edits]) -> List<Wave> 
     var wave: Wave = []
     for id, place in parsed.places {
       if place.level != level { continue }
-      due = match phase {
-        :add => Edits { ..all_edits[id], removed: Set() }
-        :finish => all_edits[id]
-      }
-
+      var due = copy all_edits[id]
+      if phase is :add { due.removed.clear() }
       if due.is_empty() { continue }
+
       text = due.apply(place.document)
       replaces = current.put(place.file, text)
       if replaces != text { wave.push(Write { file: place.file, replaces, text }) }

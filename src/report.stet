@@ -1,0 +1,26 @@
+// What the command prints.
+import unicode
+import ./hoist { Tally }
+
+// A row for each setting that saves lines, with the largest saving first, and then the total.
+pub fn savings(tallies: Map<Text, Tally>, changed_files: Int, is_written: Bool) -> Text {
+  before = tallies.values().sum(tally => tally.before)
+  saved = tallies.values().sum(lines_saved)
+  all_lines = before.with_noun("setting line", "setting lines")
+  if saved == 0 { return "Nothing to save in {all_lines}.\n" }
+
+  improved = tallies.entry_list().filter(entry => lines_saved(entry.value) > 0)
+  var rows: List<List<Text>> = [["Setting", "Before", "After", "Saved"]]
+  for entry in improved.sorted_by(row => (-lines_saved(row.value), row.key[..])) {
+    tally = entry.value
+    counts = [tally.before, tally.after, lines_saved(tally)]
+    rows.push([entry.key] + counts.map(count => count.with_commas()))
+  }
+
+  total =
+    "{saved.with_commas()} of {all_lines}, changing {changed_files.with_noun("file", "files")}"
+  ending = if is_written { "Saved {total}." } else { "Would save {total}. Add --write to do it." }
+  "{unicode.format_table(rows, [:left, :right, :right, :right])}\n{ending}\n"
+}
+
+fn lines_saved(tally: Tally) -> Int { tally.before - tally.after }
