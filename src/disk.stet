@@ -1,5 +1,8 @@
 // All of the program's access to files.
+import file_changes
 import io
+import ./audit { Audited }
+import ./plan { Write }
 import ./tree { Files, extension }
 
 // Reads every settings file. Hidden names and files of other kinds are no part of the tree.
@@ -19,3 +22,31 @@ pub fn load(folder: io.Folder) -> Files {
 }
 
 fn is_hidden(name: Str) -> Bool { name.starts_with(".") or name.contains("/.") }
+
+// Each wave is durable before the next one starts.
+pub fn save(folder: io.Folder, audited: Audited) {
+  // The plan relies on what was read, which a failed run or an editor may not have synced.
+  // That's so even if there's nothing left to write.
+  folder.sync_tree()
+  for wave in audited.waves {
+    file_changes.save_many((edit batch) => {
+      for write in wave { stage(folder, write, edit batch) }
+    })
+  }
+}
+
+fn stage(folder: io.Folder, write: Write, edit batch: file_changes.SaveBatch) {
+  // Editors don't take the folder's lock.
+  if write.replaces is some(expected) and folder.read(write.file) != expected.bytes {
+    fail folder.error(write.file, :changed)
+  }
+
+  options = file_changes.SaveOptions {
+    mode: 0o666,
+    overwrite: if write.replaces is none { :nothing } else { :writable },
+  }
+
+  folder.with_parent(write.file, (parent, name) => {
+    batch.stage(parent, name, options, add => add(write.text))
+  })
+}

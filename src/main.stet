@@ -1,4 +1,4 @@
-// hoist FOLDER
+// hoist FOLDER [--write]
 import cli
 import io
 import system
@@ -12,30 +12,45 @@ import ./tree { BadFile, Files }
 // Moves settings that zones repeat up into their city's or country's file, and reports the lines
 // saved. FOLDER holds COUNTRY.conf, COUNTRY/CITY.conf and COUNTRY/CITY/ZONE.conf, made of
 // `key = value` lines. A line with @pin in its comment stays where it is.
-data Options { folder: cli.File }
+data Options {
+  folder: cli.File,
+  write: Bool,  // change the files, which are otherwise only read
+}
 
 Options is cli.Cli { folder as "FOLDER" }
 
-type Failure = no_files(folder: Text) | not_printed(io.Error)
+type Failure = no_files(folder: Text) | not_saved(io.Error) | not_printed(io.Error)
 
 fn run(options: Options) {
-  folder = io.Folder.open_to_read(options.folder.path())
+  // Nothing is saved without --write, or before the files were parsed and the plan was audited.
+  claim if not options.write { disk.save never called }
+  claim before disk.save(_, saved) { tree.parse returned _ and audit.audit returned saved }
+  claim never uses files except [files.read, io.Folder.open_to_edit, io.Folder.lock, disk.save]
+
+  path = options.folder.path()
+  folder = if options.write { io.Folder.open_to_edit(path) } else { io.Folder.open_to_read(path) }
+  _lock = folder.lock(shared: not options.write)
   files = disk.load(folder)
   if files.is_empty() { fail Failure.no_files(folder.name) }
 
   parsed = tree.parse(files)
   hoisting = hoist.hoist(parsed)
   audited = audit.audit(files, plan.waves(files, parsed, hoisting.edits))
+  if options.write {
+    disk.save(folder, audited) catch e { fail Failure.not_saved(e) }
+  }
 
   var changed: Files = Map()
   for wave in audited.waves { plan.apply(wave, edit changed) }
 
   io.with_stdout(print => {
-    print(report.savings(hoisting.tallies, changed.size, false))
+    print(report.savings(hoisting.tallies, changed.size, options.write))
   }) catch e {
     fail Failure.not_printed(e)
   }
 }
+
+const after_failed_save = "Every zone still has its settings. Run hoist again to finish."
 
 fn main() -> u8 {
   options = cli.read<Options>("hoist") catch e { return cli.report(e) }
@@ -44,6 +59,7 @@ fn main() -> u8 {
       BadFile(bad) => stop(1, bad.message())
       io.Error(e) => stop(2, e.unquoted())
       Failure(:no_files(folder)) => stop(2, "{folder}: there are no {tree.extension} files")
+      Failure(:not_saved(e)) => stop(3, "{e.unquoted()}. {after_failed_save}")
       Failure(:not_printed(e)) => stop(3, "the report is incomplete: {e.unquoted()}")
       Harm(harm) => stop(4, "a bug in hoist was caught, and nothing was written: {harm}")
     }

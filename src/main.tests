@@ -1,6 +1,7 @@
 // These tests run the real main on a simulated machine.
-import server/scenarios { CommandResult, read_file, run_command, write_file }
-import ./helpers { files_of }
+import sim
+import server/scenarios { CommandResult, check_concurrent, read_file, run_command, write_file }
+import ./helpers { files_of, model_settings }
 
 // Hoisting these changes the city's fee, which needs an override, and creates the country's file.
 fn given() -> Files {
@@ -53,11 +54,11 @@ fn expect_refusal(arguments: Str, exit_code: Int, message: Str) {
 test "a file that isn't understood stops the run" with scenarios {
   with_tool(() => {
     write_file("rides/z.conf", "a = 1\na = 2\n")
-    expect_refusal("rides", 1, "z.conf:2: this key is already set in this file")
+    expect_refusal("rides --write", 1, "z.conf:2: this key is already set in this file")
     write_file("rides/a/b/c/d.conf", "")
-    expect_refusal("rides", 1, "a/b/c/d.conf: this is deeper than COUNTRY/CITY/ZONE.conf")
+    expect_refusal("rides --write", 1, "a/b/c/d.conf: this is deeper than COUNTRY/CITY/ZONE.conf")
     write_file("rides/z.conf", [0xff])
-    expect_refusal("rides", 2, "rides/z.conf: it isn't UTF-8 text")
+    expect_refusal("rides --write", 2, "rides/z.conf: it isn't UTF-8 text")
   })
 }
 
@@ -66,5 +67,61 @@ test "a missing or empty tree is an error" with scenarios {
     write_file("other/README", "")
     expect_refusal("other", 2, "other: there are no .conf files")
     expect_refusal("nowhere", 2, "nowhere: no such file or folder")
+  })
+}
+
+const nothing_left = CommandResult { stdout: "Nothing to save in 4 setting lines.\n" }
+
+test "--write changes the files, and then there's nothing left to save" with scenarios {
+  with_tool(() => {
+    ending = "Saved 3 of 7 setting lines, changing 6 files."
+    expect run_command("rides --write") == CommandResult { stdout: "{savings_table}\n\n{ending}\n" }
+    expect on_disk() == files_of([
+      ("us.conf", "unit = mi\n"),
+      ("us/nyc.conf", "# airport\nfee = 3\n"),
+      ("us/nyc/jfk.conf", ""),
+      ("us/nyc/lga.conf", "tip = 1\n"),
+      ("us/nyc/soho.conf", "fee = 2\n"),
+      ("us/sf/sfo.conf", ""),
+    ])
+
+    expect run_command("rides --write") == nothing_left
+  })
+}
+
+fn expect_nothing_lost() {
+  files = on_disk()
+  for zone in ["us/nyc/jfk", "us/nyc/lga", "us/nyc/soho", "us/sf/sfo"] {
+    expect model_settings(files, zone) == model_settings(given(), zone)
+  }
+
+  expect files.any((_, text) => text.contains("# airport\nfee = 3\n"))
+}
+
+test "a kill, a power cut or a bad disk changes no zone, and the next run finishes" with scenarios {
+  set_time_limit(120s)
+  with_tool(() => {
+    first = simulate(() => run_command("rides --write"))
+    expect_nothing_lost()
+    if first.exit_code != 0 { expect run_command("rides --write").exit_code == 0 }
+    expect_nothing_lost()
+    expect run_command("rides") == nothing_left
+  })
+}
+
+test "two runs at once act as if one ran after the other" with scenarios {
+  set_time_limit(120s)
+  with_tool(() => check_concurrent(each("rides", "rides --write"), each("rides", "rides --write")))
+}
+
+test "a file that's edited or created after the tree was read isn't overwritten" with scenarios {
+  name = each("rides/us/nyc/lga.conf", "rides/us.conf")
+  with_tool(() => {
+    scenarios.set_disk_fault(:slow(1s))
+    process = scenarios.start_command("rides --write")
+    scenarios.wait_for(10m, () => on_disk() != given())
+    write_file(name, "edited = yes\n")
+    expect process.wait_for_exit(10m) == 3
+    expect read_file(name) == "edited = yes\n"
   })
 }

@@ -34,6 +34,15 @@ expect_exit 2 "$PROGRAM" rides
 expect_text err 'rides/pipe.conf'
 rm rides/pipe.conf
 
+# A changed file keeps its mode, and the service can read a new one.
+umask 022
+chmod 640 rides/us/nyc/jfk.conf
+expect_exit 0 "$PROGRAM" --write rides
+expect_text rides/us/nyc.conf 'fee = 3'
+test ! -s rides/us/nyc/jfk.conf
+test "$(ls -l rides/us/nyc/jfk.conf | cut -c1-10)" = -rw-r-----
+test "$(ls -l rides/us/nyc.conf | cut -c1-10)" = -rw-r--r--
+
 expect_exit 2 "$PROGRAM" missing
 expect_text err 'no such file or folder'
 
