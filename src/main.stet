@@ -1,4 +1,4 @@
-// hoist FOLDER [--write]
+// hoist FOLDER [--write] [--diff]
 import cli
 import io
 import system
@@ -15,6 +15,7 @@ import ./tree { BadFile, Files }
 data Options {
   folder: cli.File,
   write: Bool,  // change the files, which are otherwise only read
+  diff: Bool,   // print the changes as a unified diff, before the report
 }
 
 Options is cli.Cli { folder as "FOLDER" }
@@ -44,6 +45,7 @@ fn run(options: Options) {
   for wave in audited.waves { plan.apply(wave, edit changed) }
 
   io.with_stdout(print => {
+    if options.diff { print(report.changes(files, changed)) }
     print(report.savings(hoisting.tallies, changed.size, options.write))
   }) catch e {
     fail Failure.not_printed(e)

@@ -125,3 +125,31 @@ test "a file that's edited or created after the tree was read isn't overwritten"
     expect read_file(name) == "edited = yes\n"
   })
 }
+
+test "--diff shows each change" with scenarios {
+  with_tool(() => {
+    write_file("small/us/la.conf", "fee = 3\n")
+    write_file("small/us/sf.conf", "fee = 3\ntip = 1\n")
+    expected = """
+      --- /dev/null
+      +++ b/us.conf
+      @@ -0,0 +1 @@
+      +fee = 3
+      --- a/us/la.conf
+      +++ b/us/la.conf
+      @@ -1 +0,0 @@
+      -fee = 3
+      --- a/us/sf.conf
+      +++ b/us/sf.conf
+      @@ -1,2 +1 @@
+      -fee = 3
+       tip = 1
+      Setting  Before  After  Saved
+      fee           2      1      1
+
+      Would save 1 of 3 setting lines, changing 3 files. Add --write to do it.
+      """
+
+    expect run_command("small --diff") == CommandResult { stdout: "{expected}\n" }
+  })
+}

@@ -1,6 +1,8 @@
 // What the command prints.
+import diff
 import unicode
 import ./hoist { Tally }
+import ./tree { Files }
 
 // A row for each setting that saves lines, with the largest saving first, and then the total.
 pub fn savings(tallies: Map<Text, Tally>, changed_files: Int, is_written: Bool) -> Text {
@@ -24,3 +26,32 @@ pub fn savings(tallies: Map<Text, Tally>, changed_files: Int, is_written: Bool) 
 }
 
 fn lines_saved(tally: Tally) -> Int { tally.before - tally.after }
+
+// A unified diff of the changed files, whose names are relative to the folder.
+pub fn changes(files: Files, changed: Files) -> List<u8> {
+  var patch = List<u8>()
+  for name in changed.keys().sorted() {
+    old_name = if files.has(name) { header_name("a/{name}") } else { "/dev/null" }
+    patch.extend("--- {old_name}\n+++ {header_name("b/{name}")}\n")
+    patch.append(diff.unified(files.get(name) else "", changed[name], 3))
+  }
+
+  patch
+}
+
+// Quotes an unusual name as C does, which is how patch and git expect it.
+fn header_name(name: Str) -> Text {
+  var escaped = ""
+  for char in name.chars {
+    if char < ' ' or char is '"' | '\\' {
+      escaped.add("\\{Int(char).to_radix(8, 3)}")
+    } else {
+      escaped.push_char(char)
+    }
+  }
+
+  if escaped == name and not name.has(' ') { escaped } else { "\"{escaped}\"" }
+}
+
+expect header_name("a/são paulo.conf") == `"a/são paulo.conf"`
+expect header_name("a/x\ny.conf") == `"a/x\012y.conf"`
