@@ -1,0 +1,55 @@
+#!/bin/sh
+# Hoists a large tree with the built program, and has awk work out every zone's settings before and
+# after. Set CITIES to try a larger one: there are 4 countries, and 50 zones in each city.
+set -eu
+export LC_ALL=C
+
+awk -v cities="${CITIES:-10}" 'BEGIN {
+  srand(1)
+  for (country = 0; country < 4; country++) for (city = 0; city < cities; city++) {
+    folder = "rides/" country "/" city
+    system("mkdir -p " folder)
+    print "# the city default\nkey0 = " city % 3 > (folder ".conf")
+    close(folder ".conf")
+    for (zone = 0; zone < 50; zone++) {
+      file = folder "/" zone ".conf"
+      print "id = " file > file
+      for (key = 0; key < 40; key++) {
+        if (key < 10 && rand() < 0.02) continue
+        if (key % 4 == 0) print "# about key " key > file
+        usual = key % 2 ? country : city % 3
+        print "key" key " = " (rand() < 0.1 ? int(rand() * 5) : usual) > file
+      }
+      close(file)
+    }
+  }
+}'
+
+effective_settings() {
+  find rides -path 'rides/*/*/*.conf' | awk -F/ '
+    function load(file,  line, parts) {
+      while ((getline line < file) > 0) {
+        if (line !~ /^#/ && split(line, parts, " = ") == 2) value[parts[1]] = parts[2]
+      }
+      close(file)
+    }
+    {
+      split("", value)
+      load("rides/" $2 ".conf"); load("rides/" $2 "/" $3 ".conf"); load($0)
+      for (key in value) print $0, key, value[key]
+    }' | sort
+}
+
+count_lines() { find rides -name '*.conf' -exec cat {} + | grep -c '^[a-z]'; }
+
+effective_settings > before
+lines_before=$(count_lines)
+"$PROGRAM" rides --write > report
+effective_settings > after
+lines_after=$(count_lines)
+
+test -s before
+cmp before after
+test "$lines_after" -lt $((lines_before / 2))
+tr -d , < report | grep -q "^Saved $((lines_before - lines_after)) of $lines_before setting lines"
+"$PROGRAM" rides | grep -q '^Nothing to save'
