@@ -17,3 +17,26 @@
 5. A run that is killed or fails halfway changes no zone's settings.
 6. The lines that the report says were saved are the lines that were saved.
 7. Nothing is written unless I ask for it, and every file was understood.
+
+## Other rules
+- Only `key = value` lines count as lines. Comments and blank lines don't.
+- Countries share nothing: there's no file above them.
+- Of the shortest layouts, the one with the fewest new lines wins. After that, a parent's line is
+  kept over its child's copy, and a new line goes no higher than it pays to.
+- Keys and values are compared as written, apart from the spaces around them, so `3` isn't `3.0`.
+  An empty value is a value, and doesn't unset anything.
+- A key is ASCII letters, digits, `_`, `-` and `.`. One that's set twice in a file is refused.
+- A comment beside a value starts at a `#` with a space on each side, outside quotes, or at `#@pin`.
+  So `#ff0000` and `Gate #4` are values.
+- A pin is the word `@pin` or `@pinned`, in either case. One that would miss its line is refused: a
+  comment that starts with it but isn't directly above a setting, or `fee = 1 #keep @pin`.
+- A line's comments go to each line that takes over any of its zones, and repeats are kept once. A
+  pinned line's comments aren't copied, though others may arrive above it.
+- A line that no zone uses is deleted. Its comments stay, with a note that quotes the line.
+- A new line goes at the end of its file. A file that's emptied stays, since it may be a zone.
+- A changed file keeps its permissions and byte-order mark, and ends each line as its first ended.
+- Hidden names, and files that don't end in `.conf`, are ignored. Symbolic links are refused, and so
+  are `.conf` files below the zones' level.
+- If a file is found to have been edited since it was read, saving stops there. Editors take no
+  lock, so an edit in the moment before the file is replaced can still be lost.
+- An interrupted run may leave more lines than it found, until the next run.

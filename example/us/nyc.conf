@@ -1,0 +1,4 @@
+currency = USD
+
+# Set by the taxi commission.
+pickup_fee = 2.50

@@ -1,0 +1,3 @@
+currency = USD
+unit = miles
+queue = virtual
