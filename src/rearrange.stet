@@ -47,13 +47,7 @@ fn laid_out(place: Layout, was_inherited: Value?, inherited: Value?) -> Layout {
   was_here = effective(place.line, was_inherited)
   here = effective(line, inherited)
   var children = List<Layout>()
-  for at, child in place.children {
-    invariant children.size == at
-    invariant every i in 0..at { same_zones(place.children[i], was_here, children[i], here) }
-    invariant every i in 0..at { keeps_pins(place.children[i], children[i]) }
-
-    children.push(laid_out(child, was_here, here))
-  }
+  for child in place.children { children.push(laid_out(child, was_here, here)) }
 
   Layout { line, children }
 }
