@@ -22,6 +22,7 @@ pub table Mistake | message: Str {
   bad_key         | "a key is made of letters, digits, `_`, `-` and `.`"
   repeated_key    | "this key is already set in this file"
   stray_pin       | "this @pin isn't directly above a setting"
+  pin_in_value    | "this @pin is part of the value: put a space on each side of the #"
   stray_return    | "a carriage return isn't followed by a line feed"
 }
 
@@ -64,7 +65,7 @@ pub fn is_comment(line: Str) -> Bool { line.trim_start().starts_with("#") }
 // A pin that holds nothing is refused, since its author believes that some line is safe.
 fn loose_lines(lines: [Str], start: Int, end: Int) -> List<Item> {
   for at in start..end {
-    if lines[at].trim().trim_chars("#").trim().lower_ascii().starts_with("@pin") {
+    if starts_with_pin(lines[at].trim().trim_chars("#").trim()) {
       fail SyntaxError { line_number: at + 1, mistake: :stray_pin }
     }
   }
@@ -80,6 +81,10 @@ fn parse_setting(line: Str, comments: [Str]) -> Setting {
   if key.is_empty() or key.skip(0, key_chars) < key.size { fail Mistake.bad_key }
 
   value = after[..comment_start(after.trim_end())].trim_end()
+  if value.cut('#').1 is some(rest) and mentions_pin(rest) and not value.has('"') {
+    fail Mistake.pin_in_value
+  }
+
   value_end = before.size + 1 + value.size
   Setting {
     key,
@@ -87,11 +92,11 @@ fn parse_setting(line: Str, comments: [Str]) -> Setting {
     statement: line[..value_end],
     remark: line[value_end..],
     comments,
-    is_pinned: mentions_pin(line) or comments.any(mentions_pin),
+    is_pinned: mentions_pin(line[value_end..]) or comments.any(mentions_pin),
   }
 }
 
-// Finds a `#` that stands alone, outside quotes, with text after it, or else the end.
+// Finds a `#` that stands alone, outside quotes, with text after it, or `#@pin`, or else the end.
 //
 // Anything doubtful stays in the value. Taking a comment for part of a value only misses a
 // saving, but the opposite mistake would merge values that differ.
@@ -105,22 +110,28 @@ fn comment_start(text: Str) -> Int {
       if byte == quote { open_quote = none }
     } else if byte == '"' or (byte == '\'' and not is_alphanumeric(previous)) {
       open_quote = byte
-    } else if byte == '#' and previous.is_space() and text.get(at + 1)?.is_space() == true {
-      return at
+    } else if byte == '#' and previous.is_space() {
+      if text.get(at + 1)?.is_space() == true or starts_with_pin(text[at + 1..]) { return at }
     }
   }
 
   text.size
 }
 
-// An address such as ops@pinewood.example isn't a pin.
+// An address such as ops@pin.example isn't a pin.
 fn mentions_pin(line: Str) -> Bool {
   for at, byte in line.bytes {
     if byte != '@' or (at > 0 and is_alphanumeric(line[at - 1])) { continue }
-    if line.bytes[at..].first_items(4).equals_no_case_ascii("@pin") { return true }
+    if starts_with_pin(line[at..]) { return true }
   }
 
   false
+}
+
+fn starts_with_pin(text: Str) -> Bool {
+  rest = text.strip_prefix("@") else return false
+  word_end = rest.bytes.find_where(byte => not is_alphanumeric(byte)) else rest.size
+  rest[..word_end].lower_ascii() is "pin" | "pinned"
 }
 
 fn is_alphanumeric(byte: u8) -> Bool { byte.is_letter() or byte.is_digit() }

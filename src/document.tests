@@ -32,8 +32,18 @@ test "only the comments directly above a setting belong to it" {
 test "@pin pins a line, from above it or beside it" {
   pinned = each("a = 1 # @pin", "a = 1 #@pin", "# audit (@PIN)\n# more\na = 1", "#@pinned\na = 1")
   expect last_setting(pinned).is_pinned
-  expect not last_setting("# ask ops@pinewood.example\na = 1").is_pinned
+  expect not last_setting("# ask ops@pin.example\na = 1").is_pinned
   expect not last_setting("# Write @pin to keep a line.\n\na = 1").is_pinned
+}
+
+test "a value never pins its line, since an override would copy it" {
+  line = each("a = @pinkcabs", "a = enter your @pin", `a = "#1 @pin"`, "a = 1 # ask @pinto")
+  expect not last_setting(line).is_pinned
+  expect last_setting("a = 1 #@pin").value == "1"
+  expect parse(each("a = 1#@pin", "a = 1 #keep @pin")) fails SyntaxError {
+    line_number: 1,
+    mistake: :pin_in_value,
+  }
 }
 
 test "a mistake is reported with its line" {
@@ -53,7 +63,11 @@ test "a file from Windows is understood" {
 
 test "any value is read without losing a byte" (rest: Text) {
   line = "a =" + rest.replace("\n", " ").replace("\r", " ")
-  setting = last_setting(line)
+  setting = last_setting(line) catch e {
+    expect e.mistake == :pin_in_value and line.has('#') and line.lower_ascii().contains("@pin")
+    return
+  }
+
   expect setting.statement + setting.remark == line
   expect setting.remark.is_blank() or is_comment(setting.remark)
 }
