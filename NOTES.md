@@ -8,6 +8,8 @@
   leaves the setting unset, however many lines that would save.
 - **Does anything read a city's or a country's settings directly?** We assume not: only zones keep
   their effective settings. To be safe, a city or a country with nothing below it counts as a zone.
+- **Is `fee = 1 @pin`, with no `#`, meant as a pin?** We assume not, since `hint = enter your @pin`
+  is a fair value. Such a line may be moved, and so may `fee = 1 // @pin`.
 
 ## Rules that always hold
 1. Every zone has the same settings afterward, and a setting that was unset is still unset.
@@ -29,7 +31,9 @@
 - A comment beside a value starts at a `#` with a space on each side, outside quotes, or at `#@pin`.
   So `#ff0000` and `Gate #4` are values.
 - A pin is the word `@pin` or `@pinned`, in either case. One that would miss its line is refused: a
-  comment that starts with it but isn't directly above a setting, or `fee = 1 #keep @pin`.
+  comment that starts with it but isn't directly above a setting, or one after a `#` in a value, as
+  in `fee = 1 #keep @pin` or `size = 5" # @pin`. A value that's wholly inside one pair of double
+  quotes, with no others, is just a value: `sign = "#1 @pin"`.
 - A line's comments go to each line that takes over any of its zones, and repeats are kept once. A
   pinned line's comments aren't copied, though others may arrive above it.
 - A line that no zone uses is deleted. Its comments stay, with a note that quotes the line.

@@ -22,7 +22,7 @@ pub table Mistake | message: Str {
   bad_key         | "a key is made of letters, digits, `_`, `-` and `.`"
   repeated_key    | "this key is already set in this file"
   stray_pin       | "this @pin isn't directly above a setting"
-  pin_in_value    | "this @pin is part of the value: put a space on each side of the #"
+  pin_in_value    | "this @pin is part of the value: put it in a comment directly above the line"
   stray_return    | "a carriage return isn't followed by a line feed"
 }
 
@@ -65,7 +65,9 @@ pub fn is_comment(line: Str) -> Bool { line.trim_start().starts_with("#") }
 // A pin that holds nothing is refused, since its author believes that some line is safe.
 fn loose_lines(lines: [Str], start: Int, end: Int) -> List<Item> {
   for at in start..end {
-    if starts_with_pin(lines[at].trim().trim_chars("#").trim()) {
+    line = lines[at]
+    sign = line.find('@') else continue
+    if line[..sign].replace("#", "").is_blank() and starts_with_pin(line[sign..]) {
       fail SyntaxError { line_number: at + 1, mistake: :stray_pin }
     }
   }
@@ -81,7 +83,7 @@ fn parse_setting(line: Str, comments: [Str]) -> Setting {
   if key.is_empty() or key.skip(0, key_chars) < key.size { fail Mistake.bad_key }
 
   value = after[..comment_start(after.trim_end())].trim_end()
-  if value.cut('#').1 is some(rest) and mentions_pin(rest) and not value.has('"') {
+  if value.cut('#').1 is some(rest) and mentions_pin(rest) and not is_one_string(value) {
     fail Mistake.pin_in_value
   }
 
@@ -94,6 +96,12 @@ fn parse_setting(line: Str, comments: [Str]) -> Setting {
     comments,
     is_pinned: mentions_pin(line[value_end..]) or comments.any(mentions_pin),
   }
+}
+
+// Any other quote may be an inch mark, as both are in `5" # @pin, not 6"`.
+fn is_one_string(value: Str) -> Bool {
+  inside = value.trim_start().strip_prefix(`"`) else return false
+  inside.find('"') == inside.size - 1
 }
 
 // Finds a `#` that stands alone, outside quotes, with text after it, or `#@pin`, or else the end.

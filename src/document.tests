@@ -46,6 +46,27 @@ test "a value never pins its line, since an override would copy it" {
   }
 }
 
+test "a pin that would be read as part of the value is refused, whatever quotes the line has" {
+  line = each(
+    `s = "x" #keep @pin`,
+    `s = "x"# @pin`,
+    `s = 5" # @pin`,
+    `s = 5" # @pin, not 6"`,
+    `s = "x # @pin`,
+    `s = "x" #@keep @pin "y"`,
+    `s = "C:\" # @pin`,
+    `s = 'tis "x" # @pin`,
+    `s = "x" #keep @pin # why`,
+  )
+
+  expect parse(line) fails SyntaxError { line_number: 1, mistake: :pin_in_value }
+}
+
+test "a stray pin is refused, whatever spaces and #s come before it" {
+  pin = each("  ##@Pinned", "# # @pin", "#\u{a0}@pin")
+  expect parse("{pin}\n\na = 1") fails SyntaxError { line_number: 1, mistake: :stray_pin }
+}
+
 test "a mistake is reported with its line" {
   expect parse("a = 1\n[zone]\n") fails SyntaxError { line_number: 2, mistake: :no_equals }
   expect parse(each("= 1", "a b = 1")) fails SyntaxError { line_number: 1, mistake: :bad_key }
