@@ -1,4 +1,5 @@
 // Reads one settings file, keeping its comments and its spacing.
+import ./pin { has_pin, has_pin_after_hash, is_alphanumeric, mentions_pin, starts_with_pin }
 
 pub const byte_order_mark = "\u{feff}"
 
@@ -28,11 +29,57 @@ pub table Mistake | message: Str {
 
 pub data SyntaxError { line_number: Int, mistake: Mistake }
 
+spec fn is_quoted(value: [u8]) -> Bool {
+  value.size >= 2 and every at, byte in value { (byte == '"') == (at == 0 or at == value.size - 1) }
+}
+
+spec fn is_reading_of(setting: Setting, line: [u8]) -> Bool {
+  if setting.statement + setting.remark != line { return false }
+
+  // Wherever the comment is taken to start, a pin after a # is never overlooked.
+  if has_pin_after_hash(line) and not setting.is_pinned and not is_quoted(setting.value) {
+    return false
+  }
+
+  is_pinned_from_above = any comment in setting.comments { has_pin(comment) }
+  setting.is_pinned == (has_pin(setting.remark) or is_pinned_from_above)
+}
+
+// `comments` is the whole run of comment lines that ends just above `at`.
+spec fn are_comments_above(comments: [Str], lines: [Str], at: Int) -> Bool {
+  first = at - comments.size
+  0 <= first <= at <= lines.size
+    and comments == lines[first..at]
+    and (first == 0 or not is_comment(lines[first - 1]))
+    and every i in first..at { is_comment(lines[i]) }
+}
+
+// Unless it's blank or a comment, the line at `at` is one of the settings in `items`.
+spec fn is_read_into(items: [Item], lines: [Str], at: Int) -> Bool {
+  line = lines.get(at) else return false
+  is_comment(line) or line.is_blank() or any item in items {
+    item is :setting(setting)
+      and is_reading_of(setting, line)
+      and are_comments_above(setting.comments, lines, at)
+  }
+}
+
 pub fn parse(text: Str) -> Document {
+  // A file is refused, or else each setting is read whole, with its comments and its pin.
+  spec all_lines = text.trim_prefix(byte_order_mark).lines()
+  claim if succeeds {
+    every at in 0..all_lines.size { is_read_into(result.items, all_lines, at) }
+  }
+
   var items = List<Item>(), keys = Set<Str>()
   lines = text.trim_prefix(byte_order_mark).lines()
   var first_comment = 0  // The lines from here to the current one are all comments.
   for at, line in lines {
+    invariant 0 <= first_comment <= at
+    invariant first_comment == 0 or not is_comment(lines[first_comment - 1])
+    invariant every i in first_comment..at { is_comment(lines[i]) }
+    invariant every i in 0..at { is_read_into(items, lines, i) }
+
     line_number = at + 1
     if line.has('\r') { fail SyntaxError { line_number, mistake: :stray_return } }
     if is_comment(line) { continue }
@@ -78,16 +125,31 @@ fn loose_lines(lines: [Str], start: Int, end: Int) -> List<Item> {
 const key_chars = ascii_set_where(c => c is 'a'..='z' | 'A'..='Z' | '0'..='9' | '_' | '-' | '.')
 
 fn parse_setting(line: Str, comments: [Str]) -> Setting {
+  claim if succeeds { is_reading_of(result, line) and result.comments == comments }
+
   (before, some(after)) = line.cut('=') else fail Mistake.no_equals
   key = before.trim()
   if key.is_empty() or key.skip(0, key_chars) < key.size { fail Mistake.bad_key }
 
   value = after[..comment_start(after.trim_end())].trim_end()
-  if value.cut('#').1 is some(rest) and mentions_pin(rest) and not is_one_string(value) {
+  if value.cut('#').1 is some(rest)
+      and mentions_pin(rest)
+      and not is_one_string(value.trim_start()) {
     fail Mistake.pin_in_value
   }
 
   value_end = before.size + 1 + value.size
+  prove value_end == line.size or line[value_end].is_space() or line[value_end] == '#'
+  prove not before.has('#')
+  prove if has_pin_after_hash(line) {
+    has_pin(line[value_end..]) or is_quoted(value.trim_start())
+  } by {
+    hash = line.find('#') else 0
+    pin.survives_cut(line, hash, value_end)
+    prove if hash < value_end { value.find('#') == hash - before.size - 1 }
+    prove if hash < value_end { value[hash - before.size..] == line[hash + 1..value_end] }
+  }
+
   Setting {
     key,
     value: value.trim_start(),
@@ -100,7 +162,9 @@ fn parse_setting(line: Str, comments: [Str]) -> Setting {
 
 // Any other quote may be an inch mark, as both are in `5" # @pin, not 6"`.
 fn is_one_string(value: Str) -> Bool {
-  inside = value.trim_start().strip_prefix(`"`) else return false
+  claim result == is_quoted(value)
+
+  inside = value.strip_prefix(`"`) else return false
   inside.find('"') == inside.size - 1
 }
 
@@ -109,6 +173,8 @@ fn is_one_string(value: Str) -> Bool {
 // Anything doubtful stays in the value. Taking a comment for part of a value only misses a
 // saving, but the opposite mistake would merge values that differ.
 fn comment_start(text: Str) -> Int {
+  claim result == text.size or text.get(result) == '#'
+
   var open_quote: u8? = none, is_escaped = false
   for at, byte in text.bytes {
     previous: u8 = if at == 0 { ' ' } else { text[at - 1] }
@@ -125,21 +191,3 @@ fn comment_start(text: Str) -> Int {
 
   text.size
 }
-
-// An address such as ops@pin.example isn't a pin.
-fn mentions_pin(line: Str) -> Bool {
-  for at, byte in line.bytes {
-    if byte != '@' or (at > 0 and is_alphanumeric(line[at - 1])) { continue }
-    if starts_with_pin(line[at..]) { return true }
-  }
-
-  false
-}
-
-fn starts_with_pin(text: Str) -> Bool {
-  rest = text.strip_prefix("@") else return false
-  word_end = rest.bytes.find_where(byte => not is_alphanumeric(byte)) else rest.size
-  rest[..word_end].lower_ascii() is "pin" | "pinned"
-}
-
-fn is_alphanumeric(byte: u8) -> Bool { byte.is_letter() or byte.is_digit() }

@@ -63,8 +63,8 @@ test "a pin that would be read as part of the value is refused, whatever quotes 
 }
 
 test "a stray pin is refused, whatever spaces and #s come before it" {
-  pin = each("  ##@Pinned", "# # @pin", "#\u{a0}@pin")
-  expect parse("{pin}\n\na = 1") fails SyntaxError { line_number: 1, mistake: :stray_pin }
+  comment = each("  ##@Pinned", "# # @pin", "#\u{a0}@pin")
+  expect parse("{comment}\n\na = 1") fails SyntaxError { line_number: 1, mistake: :stray_pin }
 }
 
 test "a mistake is reported with its line" {
