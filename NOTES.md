@@ -36,7 +36,8 @@
   quotes, with no others, is just a value: `sign = "#1 @pin"`.
 - A line's comments go to each line that takes over any of its zones, and repeats are kept once. A
   pinned line's comments aren't copied, though others may arrive above it.
-- A line that no zone uses is deleted. Its comments stay, with a note that quotes the line.
+- A line that no zone uses is deleted. Its comments stay, with a note that quotes the line. The
+  note is also left if its value has a `#`, which may have been meant to start a comment.
 - A new line goes at the end of its file. A file that's emptied stays, since it may be a zone.
 - A changed file keeps its permissions and byte-order mark, and ends each line as its first ended.
 - Hidden names, and files that don't end in `.conf`, are ignored. Symbolic links are refused, and so

@@ -63,7 +63,11 @@ fn add_setting(edit lines: List<Text>, setting: Setting) {
 
 // Keeps a deleted line's comments, says what they were about, and parts them from the next line.
 fn leave_comments(edit lines: List<Text>, setting: Setting) {
-  if setting.comments.is_empty() and setting.remark.is_blank() { return }
+  // What follows a # in the value may have been meant as a comment, as in `fee = 2 #old rate`.
+  if setting.comments.is_empty() and setting.remark.is_blank() and not setting.value.has('#') {
+    return
+  }
+
   for comment in setting.comments { lines.push(comment) }
   lines.push("# Removed, as no zone used it: {setting.statement.trim_start()}{setting.remark}")
   lines.push("")

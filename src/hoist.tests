@@ -72,6 +72,14 @@ test "a line that no zone uses is deleted, but not its comment" {
   )
 }
 
+test "nor is a comment that was read as part of an unused line's value" {
+  line = each("fee = 2 #old rate", `fee = 2" # old rate`)
+  expect_hoist(
+    [("c.conf", line), ("c/t/a.conf", "fee = 3\n")],
+    [("c.conf", "# Removed, as no zone used it: {line}\n")],
+  )
+}
+
 test "a city with no zones keeps its settings, set or unset" {
   expect_hoist([("c/new.conf", "tip = 1"), ("c/t.conf", "fee = 3"), ("c/u.conf", "fee = 3")], [])
 }
