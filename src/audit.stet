@@ -2,6 +2,7 @@
 // and so covers the code between the proved rearrangement and the disk.
 import ./document
 import ./plan { Wave }
+import ./skim { skim }
 import ./tree { Files, extension }
 
 // Only `audit` can make one of these.
@@ -26,9 +27,7 @@ pub fn audit(files: Files, take waves: List<Wave>) -> Audited {
       if write.file.count("/") != wave[0].file.count("/") { fail Harm.mixed_levels(write.file) }
 
       original: Str = files.get(write.file) else ""
-      if pinned_lines(write.file, write.text) != pinned_lines(write.file, original) {
-        fail Harm.pin_changed(write.file)
-      }
+      if pinned_lines(write.text) != pinned_lines(original) { fail Harm.pin_changed(write.file) }
 
       now[write.file.trim_suffix(extension)] = values(write.file, write.text)
     }
@@ -76,24 +75,15 @@ fn effective(stated: Stated, zone: Str) -> Map<Str, Str> {
 }
 
 fn values(file: Str, text: Str) -> Map<Str, Str> {
+  parsed = document.parse(text) catch _ { fail Harm.unreadable(file) }
   var found = Map<Str, Str>()
-  for item in items(file, text) {
+  for item in parsed.items {
     if item is :setting(setting) { found[setting.key] = setting.value }
   }
 
   found
 }
 
-fn pinned_lines(file: Str, text: Str) -> List<Text> {
-  var found = List<Text>()
-  for item in items(file, text) {
-    if item is :setting(line) and line.is_pinned { found.push(line.statement + line.remark) }
-  }
-
-  found
-}
-
-fn items(file: Str, text: Str) -> List<document.Item> {
-  parsed = document.parse(text) catch _ { fail Harm.unreadable(file) }
-  parsed.items
+fn pinned_lines(text: Str) -> List<Str> {
+  skim(text).entries.filter(entry => entry.looks_pinned()).map(entry => entry.line)
 }

@@ -29,3 +29,9 @@ test "a lost pin and a broken file are caught" {
   expect audit_sample([[write("c/t/b.conf", "fee = 3")]]) fails Harm.pin_changed("c/t/b.conf")
   expect audit_sample([[write("c.conf", "fee")]]) fails Harm.unreadable("c.conf")
 }
+
+test "a pin is lost if its line is respelled, or parted from the comment that pins it" {
+  files = files_of([("c.conf", "# @pin\nfee = 3\n")])
+  text = each("# @pin\nfee=3\n", "# see @pin\n\nfee = 3\n")
+  expect audit(files, [[write("c.conf", text)]]) fails Harm.pin_changed("c.conf")
+}

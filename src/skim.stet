@@ -1,0 +1,59 @@
+// A second, cruder reading of a settings file, for the audit. It must share no code with
+// document.stet or pin.stet, so that a line, a comment or a pin that they miss is still seen.
+
+// A setting's line as it's written, with the comment lines directly above it.
+pub data Entry { key: Str, line: Str, above: List<Str> }
+
+// `loose` has the comment lines that aren't directly above a setting.
+pub data Skimmed { entries: List<Entry> = [], loose: List<Str> = [] }
+
+pub fn skim(text: Str) -> Skimmed {
+  var skimmed = Skimmed {}, above = List<Str>()
+  for line in text.trim_prefix("\u{feff}").lines() {
+    if line.trim_start().starts_with("#") {
+      above.push(line)
+    } else if line.find('=') is some(equals) {
+      skimmed.entries.push(Entry {
+        key: line[..equals].trim(),
+        line,
+        above: replace(edit above, []),
+      })
+    } else {
+      skimmed.loose.append(replace(edit above, []))
+    }
+  }
+
+  skimmed.loose.append(above)
+  skimmed
+}
+
+// The value and any comment beside it.
+pub fn Entry.after_equals(self) -> Str { (@line.cut('=').1 else "").trim() }
+
+// This doesn't ask where the comment starts. A pin after any # counts, except in a quoted value.
+pub fn Entry.looks_pinned(self) -> Bool {
+  if @above.any(says_pin) { return true }
+  without_quoted_value(@after_equals()).cut('#').1 is some(comment) and says_pin(comment)
+}
+
+fn without_quoted_value(text: Str) -> Str {
+  inside = text.strip_prefix(`"`) else return text
+  rest = inside.cut('"').1 else return text
+  if rest.is_empty() or rest.trim_start().starts_with("#") { rest } else { text }
+}
+
+const word_chars = ascii_set_where(c => c is 'a'..='z' | '0'..='9')
+
+fn says_pin(comment: Str) -> Bool {
+  if not comment.has('@') { return false }
+
+  lower = comment.lower_ascii()
+  parts = lower.split('@').list()
+  for i in 1..parts.size {
+    is_address = parts[i - 1].bytes.last() is some(byte) and word_chars.has(byte)
+    word = parts[i][..parts[i].skip(0, word_chars)]
+    if not is_address and word is "pin" | "pinned" { return true }
+  }
+
+  false
+}
