@@ -1,20 +1,84 @@
 // The last check before anything is saved. It reads back the very text that would be written,
 // and so covers the code between the proved rearrangement and the disk.
 import ./document
+import ./hoist { Tally }
 import ./plan { Wave }
-import ./skim { skim }
+import ./skim { Entry, skim }
 import ./tree { Files, extension }
 
 // Only `audit` can make one of these.
-pub type Audited { pub readonly waves: List<Wave> }
+pub type Audited {
+  pub readonly waves: List<Wave>,
+  pub readonly changed: Files,  // what the written files hold after the last wave
+  pub readonly tallies: Map<Text, Tally>,
+}
 
 // Each of these means that this program has a bug.
-pub type Harm = zone_changed(Text) | pin_changed(Text) | unreadable(Text) | mixed_levels(Text)
+pub type Harm =
+  | zone_changed(Text)
+  | pin_changed(Text)
+  | unreadable(Text)
+  | mixed_levels(Text)
+  | no_saving(country: Text, key: Text)
+  | miscounted
 
 // What each place states, by a name such as us/nyc, and then by key.
 type Stated = Map<Str, Map<Str, Str>>
 
-pub fn audit(files: Files, take waves: List<Wave>) -> Audited {
+// `tallies` is what the rearrangement says that it saved.
+pub fn audit(files: Files, take waves: List<Wave>, take tallies: Map<Text, Tally>) -> Audited {
+  check_waves(files, waves)
+
+  var changed: Files = Map()
+  for wave in waves { plan.apply(wave, edit changed) }
+
+  check_savings(files, changed)
+  if count_lines(files, changed) != tallies { fail Harm.miscounted }
+
+  Audited { waves, changed, tallies }
+}
+
+// If any of a setting's lines or comments differ, its country has to be left with fewer lines.
+fn check_savings(files: Files, changed: Files) {
+  var saved = Map<(Str, Str), Int>()
+  for file, text in changed {
+    country = file.trim_suffix(extension).cut('/').0
+    var was = Map.of(skim(files.get(file) else "").entries, entry => (entry.key, copy entry))
+    for entry in skim(text).entries {
+      match was.swap_remove(entry.key) {
+        none => saved.get_or_insert((country, entry.key), 0) -= 1
+        some(original) => if original != entry { _ = saved.get_or_insert((country, entry.key), 0) }
+      }
+    }
+
+    for key, _ in was { saved.increment((country, key)) }
+  }
+
+  for (country, key), lines in saved {
+    if lines <= 0 { fail Harm.no_saving(country, key) }
+  }
+}
+
+fn count_lines(files: Files, changed: Files) -> Map<Text, Tally> {
+  var tallies = Map<Text, Tally>()
+  for file, text in files {
+    is_kept = not changed.has(file)
+    for entry in skim(text).entries {
+      edit tally = tallies.get_or_insert(entry.key, Tally {})
+      tally.before += 1
+      if is_kept { tally.after += 1 }
+    }
+  }
+
+  for _, text in changed {
+    for entry in skim(text).entries { tallies.get_or_insert(entry.key, Tally {}).after += 1 }
+  }
+
+  tallies
+}
+
+// These rules have to hold wherever saving stops.
+fn check_waves(files: Files, waves: [Wave]) {
   var before: Stated = Map()
   for file, text in files { before[file.trim_suffix(extension)] = values(file, text) }
 
@@ -36,8 +100,6 @@ pub fn audit(files: Files, take waves: List<Wave>) -> Audited {
       if effective(now, zone) != effective(before, zone) { fail Harm.zone_changed(zone) }
     }
   }
-
-  Audited { waves }
 }
 
 // For us/nyc/jfk, this is us, us/nyc and us/nyc/jfk.

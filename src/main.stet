@@ -7,7 +7,7 @@ import ./disk
 import ./hoist
 import ./plan
 import ./report
-import ./tree { BadFile, Files }
+import ./tree { BadFile }
 
 // Moves settings that zones repeat up into their city's or country's file, and reports the lines
 // saved. FOLDER holds COUNTRY.conf, COUNTRY/CITY.conf and COUNTRY/CITY/ZONE.conf, made of
@@ -36,17 +36,14 @@ fn run(options: Options) {
 
   parsed = tree.parse(files)
   hoisting = hoist.hoist(parsed)
-  audited = audit.audit(files, plan.waves(files, parsed, hoisting.edits))
+  audited = audit.audit(files, plan.waves(files, parsed, hoisting.edits), hoisting.tallies)
   if options.write {
     disk.save(folder, audited) catch e { fail Failure.not_saved(e) }
   }
 
-  var changed: Files = Map()
-  for wave in audited.waves { plan.apply(wave, edit changed) }
-
   io.with_stdout(print => {
-    if options.diff { print(report.changes(files, changed)) }
-    print(report.savings(hoisting.tallies, changed.size, options.write))
+    if options.diff { print(report.changes(files, audited.changed)) }
+    print(report.savings(audited.tallies, audited.changed.size, options.write))
   }) catch e {
     fail Failure.not_printed(e)
   }

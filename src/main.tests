@@ -2,6 +2,7 @@
 import sim
 import server/scenarios { CommandResult, check_concurrent, read_file, run_command, write_file }
 import ./helpers { files_of, model_settings }
+import ./tree { Files }
 
 // Hoisting these changes the city's fee, which needs an override, and creates the country's file.
 fn given() -> Files {
