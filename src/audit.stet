@@ -1,9 +1,9 @@
 // The last check before anything is saved. It reads back the very text that would be written,
 // and so covers the code between the proved rearrangement and the disk.
-import ./document
 import ./hoist { Tally }
-import ./plan { Wave }
-import ./skim { Entry, skim }
+import ./plan { Wave, Write }
+import ./skim { Entry, is_comment, skim }
+import ./snapshot { Snapshot }
 import ./tree { Files, extension }
 
 // Only `audit` can make one of these.
@@ -17,13 +17,11 @@ pub type Audited {
 pub type Harm =
   | zone_changed(Text)
   | pin_changed(Text)
+  | comment_lost(Text)
   | unreadable(Text)
   | mixed_levels(Text)
   | no_saving(country: Text, key: Text)
   | miscounted
-
-// What each place states, by a name such as us/nyc, and then by key.
-type Stated = Map<Str, Map<Str, Str>>
 
 // `tallies` is what the rearrangement says that it saved.
 pub fn audit(files: Files, take waves: List<Wave>, take tallies: Map<Text, Tally>) -> Audited {
@@ -79,10 +77,13 @@ fn count_lines(files: Files, changed: Files) -> Map<Text, Tally> {
 
 // These rules have to hold wherever saving stops.
 fn check_waves(files: Files, waves: [Wave]) {
-  var before: Stated = Map()
-  for file, text in files { before[file.trim_suffix(extension)] = values(file, text) }
+  var before = Snapshot.new()
+  for file, text in files { read_into(edit before, file, text) }
 
-  zones = zones_of(before.keys())
+  zones = before.zones()
+  var traveling = Set<(Str, Str)>()
+  for zone in zones { traveling.extend(before.commented_lines(zone)) }
+
   var now = copy before
   for wave in waves {
     for write in wave {
@@ -90,62 +91,73 @@ fn check_waves(files: Files, waves: [Wave]) {
       // settings from before the wave or from after it, and both are checked.
       if write.file.count("/") != wave[0].file.count("/") { fail Harm.mixed_levels(write.file) }
 
-      original: Str = files.get(write.file) else ""
-      if pinned_lines(write.text) != pinned_lines(original) { fail Harm.pin_changed(write.file) }
-
-      now[write.file.trim_suffix(extension)] = values(write.file, write.text)
+      read_into(edit now, write.file, write.text)
+      check_what_stays(write, files.get(write.file) else "", traveling)
     }
 
     for zone in zones {
-      if effective(now, zone) != effective(before, zone) { fail Harm.zone_changed(zone) }
+      if now.settings(zone) != before.settings(zone) { fail Harm.zone_changed(zone) }
+    }
+
+    check_comments_follow(before, now, zones)
+  }
+}
+
+fn read_into(edit places: Snapshot, file: Str, text: Str) {
+  from file, text
+
+  places.put(file.trim_suffix(extension), text) catch _ { fail Harm.unreadable(file) }
+}
+
+// A file keeps its pinned lines, and all of its comments but those of the `traveling` lines.
+fn check_what_stays(write: Write, original: Str, traveling: Set<(Str, Str)>) {
+  (was, now) = (skim(original), skim(write.text))
+  if pinned_lines(now.entries) != pinned_lines(was.entries) { fail Harm.pin_changed(write.file) }
+
+  place = write.file.trim_suffix(extension)
+  var staying = List<Str>()
+  for entry in was.entries {
+    if not entry.looks_commented() or traveling.has((place, entry.key)) { continue }
+    staying.extend(entry.above)
+    if entry.line.has('#') { staying.push(entry.line) }
+  }
+
+  if not has_in_order(now.loose, was.loose) or not has_in_order(write.text.lines(), staying) {
+    fail Harm.comment_lost(write.file)
+  }
+}
+
+fn pinned_lines(entries: [Entry]) -> List<Str> {
+  entries.filter(entry => entry.looks_pinned()).map(entry => entry.line)
+}
+
+// A wanted setting may be just part of a line, since it can gain a comment or be quoted in a note.
+fn has_in_order(lines: [Str], wanted: [Str]) -> Bool {
+  var found = 0
+  for line in lines {
+    next = wanted.get(found) else break
+    if line == next or (not is_comment(next) and line.contains(next.trim())) { found += 1 }
+  }
+
+  found == wanted.size
+}
+
+// The line that now gives a zone its value has the comments of the line that used to.
+fn check_comments_follow(before: Snapshot, now: Snapshot, zones: [Str]) {
+  // A parent's line may have a comment from each of its zones, so it's compared only once.
+  var compared = Set<(Str, Str, Str)>()
+  for zone in zones {
+    for (source, key) in before.commented_lines(zone) {
+      heir = now.supplier(zone, key) else fail Harm.zone_changed(zone)
+      if source != zone {
+        if compared.has((source, heir, key)) { continue }
+        compared.add((source, heir, key))
+      }
+
+      wanted = before.comments(source, key) else panic("a commented line has comments")
+      if now.comments(heir, key)?.has_all(wanted) != true {
+        fail Harm.comment_lost(source + extension)
+      }
     }
   }
-}
-
-// For us/nyc/jfk, this is us, us/nyc and us/nyc/jfk.
-fn lineage(name: Str) -> List<Str> {
-  var names: List<Str> = if name.find_last('/') is some(slash) {
-    lineage(name[..slash])
-  } else {
-    []
-  }
-
-  names.push(name)
-  names
-}
-
-fn zones_of(names: [Str]) -> List<Text> {
-  var parents = Set<Str>()
-  for name in names { parents.extend(lineage(name).filter(above => above != name)) }
-
-  var zones = List<Text>()
-  for name in names {
-    if not parents.has(name) { zones.push(name) }
-  }
-
-  zones
-}
-
-fn effective(stated: Stated, zone: Str) -> Map<Str, Str> {
-  var settings = Map<Str, Str>()
-  for name in lineage(zone) {
-    own = stated.get(name) else continue
-    for key, value in own { settings[key] = value }
-  }
-
-  settings
-}
-
-fn values(file: Str, text: Str) -> Map<Str, Str> {
-  parsed = document.parse(text) catch _ { fail Harm.unreadable(file) }
-  var found = Map<Str, Str>()
-  for item in parsed.items {
-    if item is :setting(setting) { found[setting.key] = setting.value }
-  }
-
-  found
-}
-
-fn pinned_lines(text: Str) -> List<Str> {
-  skim(text).entries.filter(entry => entry.looks_pinned()).map(entry => entry.line)
 }

@@ -1,5 +1,5 @@
+import random
 import ./helpers { files_of }
-import ./plan { Write }
 import ./samples
 
 fn tallies_of(rows: [(Str, Int, Int)]) -> Map<Text, Tally> {
@@ -78,14 +78,111 @@ test "a tally that the text doesn't bear out is caught" {
   expect audit(files, [], tallies_of([("fee", 2, 1)])) fails Harm.miscounted
 }
 
+// The city's line goes down to zone d, and those of zones a and b go up.
+fn audit_swap(city: Str, override: Str, is_override_first: Bool = true) {
+  files = files_of([
+    ("c/t.conf", "# old\nfee = 2\n"),
+    ("c/t/a.conf", "# above\nfee = 3\n"),
+    ("c/t/b.conf", "fee = 3 # beside\n"),
+    ("c/t/d.conf", ""),
+  ])
+
+  first: Str = if is_override_first { override } else { "fee = 2" }
+  waves: List<Wave> = [
+    [write("c/t/d.conf", first)],
+    [write("c/t.conf", city)],
+    [write("c/t/a.conf", ""), write("c/t/b.conf", ""), write("c/t/d.conf", override)],
+  ]
+
+  _ = audit(files, waves, tallies_of([("fee", 3, 2)]))
+}
+
+test "a comment that doesn't follow its setting is caught, even if it would arrive later" {
+  (city, override) = ("# above\n# beside\nfee = 3", "fee = 2 # old")
+  audit_swap(city, override)
+  expect audit_swap("fee = 3 # beside", override) fails Harm.comment_lost("c/t/a.conf")
+  expect audit_swap("# above\n\nfee = 3 # beside", override) fails Harm.comment_lost("c/t/a.conf")
+  expect audit_swap("# above\nfee = 3", override) fails Harm.comment_lost("c/t/b.conf")
+  expect audit_swap("# old\n{city}", "fee = 2") fails Harm.comment_lost("c/t.conf")
+  expect audit_swap(city, override, false) fails Harm.comment_lost("c/t.conf")
+}
+
+test "a loose comment, a pinned line's and an unused line's all have to stay in their file" {
+  files = files_of([
+    ("c.conf", "# top\n\n# law\ntip = 1 # @pin\n# why\nfee = 2 #old\n# end\n"),
+    ("c/t.conf", "fee = 3\n"),
+  ])
+
+  tallies = tallies_of([("fee", 2, 1), ("tip", 1, 1)])
+  fair = "# top\n\n# law\ntip = 1 # @pin\n# why\n# Removed: fee = 2 #old\n\n# end\n"
+  expect audit(files, [[write("c.conf", fair)]], tallies) succeeds
+
+  text = fair.replace(each("# top\n", "# law\n", "# why\n", " #old", "# end\n"), "")
+  expect audit(files, [[write("c.conf", text)]], tallies) fails Harm.comment_lost("c.conf")
+}
+
 fn audit_own_plan(files: Files) {
   parsed = tree.parse(files)
   hoisting = hoist.hoist(parsed)
   _ = audit(files, plan.waves(files, parsed, hoisting.edits), hoisting.tallies)
 }
 
+test "a line that no zone used may take over from its copy, and gain the copy's comment" {
+  files = files_of([("c.conf", "sign = Gate #4"), ("c/t.conf", "sign = Gate #4 # north")])
+  expect audit_own_plan(files) succeeds
+}
+
 test "the program's own plans pass" (first_seed: u32) {
   for i in 0..10 {
     expect audit_own_plan(samples.generate(u64(first_seed) * 10 + u64(i)).files) succeeds
   }
+}
+
+const pieces: List<Text> = [
+  " ",
+  "\t",
+  "\u{c}",
+  "\u{b}",
+  "\u{a0}",
+  "\u{feff}",
+  "#",
+  " # ",
+  `"`,
+  "'",
+  `\`,
+  "=",
+  "x",
+  "@pin",
+  "\n",
+  "\n#",
+  "\r\n",
+]
+
+// The samples are all well formed, but these files are whatever the parser lets through.
+test "so do its plans for scrambled files, unless a file is refused" (seed: u64) {
+  var rng = random.new(seed), accepted = 0
+  for _ in 0..500 {
+    value = scramble(edit rng)
+    var files: Files = Map()
+    for name in ["c", "c/t", "c/t/a", "c/t/b", "c/t/d", "c/u"] {
+      files["{name}.conf"] = match rng.below(6) {
+        0 => ""
+        1 => "s ={value}"
+        2 => "s ={value}{scramble(edit rng)}"
+        3 => "s ={value} # {scramble(edit rng)}"
+        else => "#{scramble(edit rng)}\ns={value}"
+      }
+    }
+
+    audit_own_plan(files) catch tree.BadFile(_) { continue }
+    accepted += 1
+  }
+
+  expect accepted > 100
+}
+
+fn scramble(edit rng: random.Rng) -> Text {
+  var text = ""
+  for _ in 0..rng.below(5) { text += pieces[rng.below(pieces.size)] }
+  text
 }

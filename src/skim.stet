@@ -10,7 +10,7 @@ pub data Skimmed { entries: List<Entry> = [], loose: List<Str> = [] }
 pub fn skim(text: Str) -> Skimmed {
   var skimmed = Skimmed {}, above = List<Str>()
   for line in text.trim_prefix("\u{feff}").lines() {
-    if line.trim_start().starts_with("#") {
+    if is_comment(line) {
       above.push(line)
     } else if line.find('=') is some(equals) {
       skimmed.entries.push(Entry {
@@ -27,8 +27,13 @@ pub fn skim(text: Str) -> Skimmed {
   skimmed
 }
 
+pub fn is_comment(line: Str) -> Bool { line.trim_start().starts_with("#") }
+
 // The value and any comment beside it.
 pub fn Entry.after_equals(self) -> Str { (@line.cut('=').1 else "").trim() }
+
+// Even a # that's read as part of the value may have been meant to start a comment.
+pub fn Entry.looks_commented(self) -> Bool { not @above.is_empty() or @line.has('#') }
 
 // This doesn't ask where the comment starts. A pin after any # counts, except in a quoted value.
 pub fn Entry.looks_pinned(self) -> Bool {
