@@ -3,7 +3,7 @@
 import ./hoist { Tally }
 import ./plan { Wave, Write }
 import ./skim { Entry, is_comment, skim }
-import ./snapshot { Snapshot }
+import ./snapshot { Snapshot, Zone }
 import ./tree { Files, extension }
 
 // Only `audit` can make one of these.
@@ -82,7 +82,7 @@ fn check_waves(files: Files, waves: [Wave]) {
 
   zones = before.zones()
   var traveling = Set<(Str, Str)>()
-  for zone in zones { traveling.extend(before.commented_lines(zone)) }
+  for zone in zones { traveling.extend(zone.commented_lines) }
 
   var now = copy before
   for wave in waves {
@@ -96,7 +96,7 @@ fn check_waves(files: Files, waves: [Wave]) {
     }
 
     for zone in zones {
-      if now.settings(zone) != before.settings(zone) { fail Harm.zone_changed(zone) }
+      if now.settings(zone.name) != before.settings(zone.name) { fail Harm.zone_changed(zone.name) }
     }
 
     check_comments_follow(before, now, zones)
@@ -143,13 +143,13 @@ fn has_in_order(lines: [Str], wanted: [Str]) -> Bool {
 }
 
 // The line that now gives a zone its value has the comments of the line that used to.
-fn check_comments_follow(before: Snapshot, now: Snapshot, zones: [Str]) {
+fn check_comments_follow(before: Snapshot, now: Snapshot, zones: [Zone]) {
   // A parent's line may have a comment from each of its zones, so it's compared only once.
   var compared = Set<(Str, Str, Str)>()
   for zone in zones {
-    for (source, key) in before.commented_lines(zone) {
-      heir = now.supplier(zone, key) else fail Harm.zone_changed(zone)
-      if source != zone {
+    for (source, key) in zone.commented_lines {
+      heir = now.supplier(zone.name, key) else fail Harm.zone_changed(zone.name)
+      if source != zone.name {
         if compared.has((source, heir, key)) { continue }
         compared.add((source, heir, key))
       }

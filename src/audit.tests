@@ -122,9 +122,8 @@ test "a loose comment, a pinned line's and an unused line's all have to stay in 
 }
 
 fn audit_own_plan(files: Files) {
-  parsed = tree.parse(files)
-  hoisting = hoist.hoist(parsed)
-  _ = audit(files, plan.waves(files, parsed, hoisting.edits), hoisting.tallies)
+  (waves, tallies) = plan.for_files(files)
+  _ = audit(files, waves, tallies)
 }
 
 test "a line that no zone used may take over from its copy, and gain the copy's comment" {

@@ -4,7 +4,6 @@ import io
 import system
 import ./audit { Harm }
 import ./disk
-import ./hoist
 import ./plan
 import ./report
 import ./tree { BadFile }
@@ -34,9 +33,8 @@ fn run(options: Options) {
   files = disk.load(folder)
   if files.is_empty() { fail Failure.no_files(folder.name) }
 
-  parsed = tree.parse(files)
-  hoisting = hoist.hoist(parsed)
-  audited = audit.audit(files, plan.waves(files, parsed, hoisting.edits), hoisting.tallies)
+  (waves, tallies) = plan.for_files(files)
+  audited = audit.audit(files, waves, tallies)
   if options.write {
     disk.save(folder, audited) catch e { fail Failure.not_saved(e) }
   }

@@ -4,6 +4,7 @@
 // downward. So an override is in place before the value above it changes, and a line goes only
 // once the one that replaces it is in effect.
 import ./edits { Edits }
+import ./hoist { Tally }
 import ./tree { Level, Tree }
 
 // The writes of one wave are all at one level, and may reach the disk in any order.
@@ -23,7 +24,15 @@ const order: List<(Phase, Level)> = [
   (:finish, :zone),
 ]
 
-pub fn waves(files: tree.Files, parsed: Tree, all_edits: [Edits]) -> List<Wave> {
+// Returns the writes, and the lines that they save. The parsed tree is large, so it's dropped here
+// and not kept through the audit.
+pub fn for_files(files: tree.Files) -> (List<Wave>, Map<Text, Tally>) {
+  parsed = tree.parse(files)
+  hoisting = hoist.hoist(parsed)
+  (waves(files, parsed, hoisting.edits), hoisting.tallies)
+}
+
+fn waves(files: tree.Files, parsed: Tree, all_edits: [Edits]) -> List<Wave> {
   var current = copy files, planned = List<Wave>()
   for (phase, level) in order {
     var wave: Wave = []

@@ -1,7 +1,6 @@
 // Holds the text that would be written for generated trees against each rule.
 import random
 import ./helpers { expect_zone_kept, lines_of, model_file, model_lines, pinned_lines }
-import ./hoist { Tally }
 import ./samples { Sample, countries, generate, keys }
 import ./tree { Files }
 
@@ -11,10 +10,7 @@ fn for_each_sample<E>(check: fn(Sample) fails E) {
   for seed in 0..seed_count { check(generate(u64(seed))) }
 }
 
-fn waves_for(files: Files) -> List<Wave> {
-  parsed = tree.parse(files)
-  waves(files, parsed, hoist.hoist(parsed).edits)
-}
+fn waves_for(files: Files) -> List<Wave> { for_files(files).0 }
 
 fn hoisted(files: Files) -> Files {
   var after = copy files
@@ -64,7 +60,7 @@ test "in each country, a setting has fewer lines, or the very same lines and com
 test "each tally counts the lines in the text" {
   for_each_sample(sample => {
     after = hoisted(sample.files)
-    tallies = hoist.hoist(tree.parse(sample.files)).tallies
+    tallies = for_files(sample.files).1
     for key in keys {
       counted = Tally { before: lines_of(sample.files, key).size, after: lines_of(after, key).size }
       expect (tallies.get(key) else Tally {}) == counted

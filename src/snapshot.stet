@@ -38,17 +38,22 @@ pub fn Snapshot.put(edit self, place: Str, text: Str) {
   @places[place] = stated
 }
 
-// The places with nothing below them.
-pub fn Snapshot.zones(self) -> List<Str> {
+// A place with nothing below it.
+pub data Zone { name: Str, commented_lines: List<(Str, Str)> }
+
+pub fn Snapshot.zones(self) -> List<Zone> {
   var parents = Set<Str>()
   for name, _ in @places { parents.extend(lineage(name).filter(above => above != name)) }
-  @places.keys().filter(name => not parents.has(name))
+  @places.keys()
+    .filter(name => not parents.has(name))
+    .map(name => Zone { name, commented_lines: @commented_lines(name) })
 }
 
 pub fn Snapshot.settings(self, zone: Str) -> Map<Str, Str> {
   var settings = Map<Str, Str>()
   for name in lineage(zone) {
     own = @places.get(name) else continue
+    settings.reserve(own.values.size)
     for key, value in own.values { settings[key] = value }
   }
 
@@ -66,7 +71,7 @@ pub fn Snapshot.supplier(self, zone: Str, key: Str) -> Str? {
 
 // The place and the key of each line whose comments have to follow this zone. Those are the lines
 // that give it a value, look commented and aren't pinned.
-pub fn Snapshot.commented_lines(self, zone: Str) -> List<(Str, Str)> {
+fn Snapshot.commented_lines(self, zone: Str) -> List<(Str, Str)> {
   var lines = List<(Str, Str)>()
   for place in lineage(zone) {
     own = @places.get(place) else continue
