@@ -25,6 +25,17 @@ pub type Harm =
 
 // `tallies` is what the rearrangement says that it saved.
 pub fn audit(files: Files, take waves: List<Wave>, take tallies: Map<Text, Tally>) -> Audited {
+  // What's handed on to be saved is what passed the checks.
+  claim if succeeds {
+    result.waves == old waves
+      and check_waves(files, result.waves) returned _
+      and check_savings(files, result.changed) returned _
+  }
+
+  claim if succeeds {
+    last count_lines returned counted and counted == result.tallies
+  }
+
   check_waves(files, waves)
 
   var changed: Files = Map()

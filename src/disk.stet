@@ -25,6 +25,15 @@ fn is_hidden(name: Str) -> Bool { name.starts_with(".") or name.contains("/.") }
 
 // Each wave is durable before the next one starts.
 pub fn save(folder: io.Folder, audited: Audited) {
+  // No wave starts after one has failed, and no failure is passed over.
+  claim before file_changes.save_many(_) {
+    io.Folder.sync_tree returned _ and file_changes.save_many never failed
+  }
+
+  claim if succeeds {
+    file_changes.save_many.calls.size == audited.waves.size and file_changes.save_many never failed
+  }
+
   // The plan relies on what was read, which a failed run or an editor may not have synced.
   // That's so even if there's nothing left to write.
   folder.sync_tree()

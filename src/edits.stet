@@ -76,8 +76,9 @@ fn leave_comments(edit lines: List<Text>, setting: Setting) {
 // Gives a setting the comments of the lines that it takes over from, and keeps repeats just once.
 // Comments are compared as whole blocks, since a line of one may make no sense without the rest.
 pub fn with_comments_of(heir: Setting, sources: [Setting]) -> Setting {
-  claim result.statement == heir.statement
-  claim if heir.is_pinned { result.remark == heir.remark }
+  claim result.statement == heir.statement and result.key == heir.key
+  claim heir.comments.is_prefix_of(result.comments)
+  claim if heir.is_pinned or not heir.remark.is_blank() { result.remark == heir.remark }
 
   var merged = copy heir, seen = Set<Text>()
   own = block_text(heir.comments)

@@ -27,6 +27,18 @@ fn run(options: Options) {
   claim before disk.save(_, saved) { tree.parse returned _ and audit.audit returned saved }
   claim never uses files except [files.read, io.Folder.open_to_edit, io.Folder.lock, disk.save]
 
+  // The plan is audited against the files that were read.
+  claim before audit.audit(given, _, _) {
+    last disk.load returned loaded and identical(given, loaded)
+  }
+
+  // The report has the audit's counts, and only says "Saved" once they were.
+  claim before report.savings(reported, _, _) {
+    last audit.audit returned passed and identical(reported, passed.tallies)
+  }
+
+  claim before report.savings(_, _, is_written) { is_written == (disk.save returned _) }
+
   path = options.folder.path()
   folder = if options.write { io.Folder.open_to_edit(path) } else { io.Folder.open_to_read(path) }
   _lock = folder.lock(shared: not options.write)
@@ -46,6 +58,9 @@ fn run(options: Options) {
     fail Failure.not_printed(e)
   }
 }
+
+// There's no way to the files that goes around the claims above.
+claim never uses files except [run]
 
 const after_failed_save = "Every zone still has its settings. Run hoist again to finish."
 

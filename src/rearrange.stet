@@ -12,9 +12,10 @@ spec fn same_zones(was: Layout, was_inherited: Value?, now: Layout, inherited: V
   every i in 0..was.children.size { same_zones(was.children[i], was_here, now.children[i], here) }
 }
 
-// Every pinned line is in the same place, with the same value, and is still pinned.
+// Every pinned line is in the same place, with the same value, and is still pinned. No other is.
 spec fn keeps_pins(was: Layout, now: Layout) -> Bool {
   if was.line is some(line) and line.is_pinned and now.line != was.line { return false }
+  if now.line is some(line) and line.is_pinned and now.line != was.line { return false }
   was.children.size == now.children.size
     and every i in 0..was.children.size { keeps_pins(was.children[i], now.children[i]) }
 }

@@ -31,6 +31,11 @@ pub fn BadFile.message(self) -> Text {
 }
 
 pub fn parse(files: Files) -> Tree {
+  // No file that wasn't understood is passed over.
+  claim if succeeds {
+    document.parse.calls.size == files.size and document.parse never failed
+  }
+
   var tree = Tree {}, ids = Map<Text, PlaceId>()
   for file, text in files {
     if file.count("/") >= Level.all.size { fail BadFile.too_deep(file) }
