@@ -83,7 +83,7 @@ test "a file from Windows is understood" {
 }
 
 test "any value is read without losing a byte" (rest: Text) {
-  line = "a =" + rest.replace("\n", " ").replace("\r", " ")
+  line = "a =" + rest.replace("\n", " ").replace("\r", " ") + each("", "#@pin")
   setting = last_setting(line) catch e {
     expect e.mistake == :pin_in_value and line.has('#') and line.lower_ascii().contains("@pin")
     return

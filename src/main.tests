@@ -1,7 +1,8 @@
 // These tests run the real main on a simulated machine.
 import sim
 import server/scenarios { CommandResult, check_concurrent, read_file, run_command, write_file }
-import ./helpers { files_of, model_settings }
+import ./helpers { expect_zone_kept, files_of, lines_of, model_settings, pinned_lines }
+import ./samples { Sample }
 import ./tree { Files }
 
 // Hoisting these changes the city's fee, which needs an override, and creates the country's file.
@@ -60,6 +61,18 @@ test "a file that isn't understood stops the run" with scenarios {
     expect_refusal("rides --write", 1, "a/b/c/d.conf: this is deeper than COUNTRY/CITY/ZONE.conf")
     write_file("rides/z.conf", [0xff])
     expect_refusal("rides --write", 2, "rides/z.conf: it isn't UTF-8 text")
+  })
+}
+
+test "a pin that a quote hides stops the run, and its line stays in both zones" with scenarios {
+  line = each(`s = "x" #keep @pin`, `s = "x"# @pin`, `s = 5" # @pin`)
+  zones = ["rides/c/t/a.conf", "rides/c/t/b.conf"]
+  with_tool(() => {
+    for zone in zones { write_file(zone, line) }
+    advice = "put it in a comment directly above the line"
+    expect_refusal("rides --write", 1, "c/t/a.conf:1: this @pin is part of the value: {advice}")
+    for zone in zones { expect read_file(zone) == line }
+    expect read_file("rides/c/t.conf") is none
   })
 }
 
@@ -152,5 +165,81 @@ test "--diff shows each change" with scenarios {
       """
 
     expect run_command("small --diff") == CommandResult { stdout: "{expected}\n" }
+  })
+}
+
+fn with_sample(sample: Sample, scene: fn()) {
+  scenarios.run(main, autostart: false, () => {
+    for name, text in sample.files { write_file("rides/{name}", text) }
+    scene()
+  })
+}
+
+// Reads the file of each zone, and of each place above one.
+fn read_back(sample: Sample) -> Files {
+  var files: Files = Map()
+  for zone in sample.zones {
+    var folder = ""
+    for name in zone.split('/') {
+      file = "{folder}{name}.conf"
+      if read_file("rides/{file}") is some(text) { files[file] = text }
+      folder += "{name}/"
+    }
+  }
+
+  files
+}
+
+fn expect_sample_kept(sample: Sample) {
+  files = read_back(sample)
+  for zone in sample.zones { expect_zone_kept(sample.files, files, zone) }
+  expect pinned_lines(files) == pinned_lines(sample.files)
+}
+
+test "every number in the report is borne out by the files on the disk" (seed: u64) with scenarios {
+  sample = samples.generate(seed)
+  with_sample(sample, () => {
+    outcome = run_command("rides --write")
+    expect outcome.exit_code == 0
+    expect_sample_kept(sample)
+
+    after = read_back(sample)
+    printed = outcome.stdout.lines().map(line => line.words().list())
+    var total = 0, saved = 0
+    for key in samples.keys {
+      (was, now) = (lines_of(sample.files, key).size, lines_of(after, key).size)
+      rows = printed.filter(words => words.first() == key).map(words => words.join(" "))
+      expect rows.join("\n") == if now == was { "" } else { "{key} {was} {now} {was - now}" }
+      total += was
+      saved += was - now
+    }
+
+    changed = after.count((name, text) => sample.files.get(name) != text)
+    numbers: List<Int> = if changed == 0 { [total] } else { [saved, total, changed] }
+    expect printed[printed.size - 1].filter_map(word => word.to_int()) == numbers
+  })
+}
+
+test "a kill, a power cut or a bad disk loses no pin and no comment either" with scenarios {
+  set_time_limit(120s)
+
+  // Comments go up, go down, join a pinned line and stay behind.
+  files = files_of([
+    ("c.conf", "# <unused>\nfee = 1\n# @pin\ntip = 1\n"),
+    ("c/t.conf", "# <down>\r\nfee = 2\r\n"),
+    ("c/t/a.conf", "# <up>\nfee = 3\ntip = 1 # <joins>\n"),
+    ("c/t/b.conf", "fee = 3 # <up too>\ntip = 1 #@pin\n"),
+    ("c/t/d.conf", ""),
+  ])
+
+  sample = Sample { files, zones: ["c/t/a", "c/t/b", "c/t/d"] }
+  with_sample(sample, () => {
+    first = simulate(() => run_command("rides --write"))
+    expect_sample_kept(sample)
+    if not first.stdout.contains("Saved") { expect run_command("rides --write").exit_code == 0 }
+
+    expect_sample_kept(sample)
+    expect read_file("rides/c.conf")?.contains("# <unused>\n") == true
+    expect run_command("rides") == nothing_left
   })
 }

@@ -95,6 +95,29 @@ test "a line only has comments that were written about its key and its value, in
   })
 }
 
+test "comments that several files share are kept once" {
+  for_each_sample(sample => {
+    after = hoisted(sample.files)
+    for key in keys {
+      var blocks = Set<List<Str>>(), remarks = Set<Str>()
+      was = lines_of(sample.files, key)
+      for _, line in was {
+        blocks.add(line.above.map(comment => comment.trim()))
+        remarks.add(line.beside)
+      }
+
+      distinct = blocks.keys().flat_map(block => copy block) + remarks.keys()
+      for _, line in lines_of(after, key) {
+        comments = line.comments()
+        for comment in comments {
+          expect comments.count(other => other == comment)
+            <= distinct.count(other => other == comment)
+        }
+      }
+    }
+  })
+}
+
 test "a changed file keeps its loose comments, its byte-order mark and its first line's ending" {
   for_each_sample(sample => {
     for name, text in hoisted(sample.files) {

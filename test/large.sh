@@ -14,6 +14,8 @@ awk -v cities="${CITIES:-10}" 'BEGIN {
     for (zone = 0; zone < 50; zone++) {
       file = folder "/" zone ".conf"
       print "id = " file > file
+      if (zone % 10 == 0) print "# @pin" > file
+      print "# agreed for " file "\ncurrency = USD" > file
       for (key = 0; key < 40; key++) {
         if (key < 10 && rand() < 0.02) continue
         if (key % 4 == 0) print "# about key " key > file
@@ -42,13 +44,21 @@ effective_settings() {
 
 count_lines() { find rides -name '*.conf' -exec cat {} + | grep -c '^[a-z]'; }
 
+note='^# Removed, as no zone used it: key0 = [0-2]$'
+comments() { find rides -name '*.conf' -exec cat {} + | grep '^#' | grep -v "$note" | sort -u; }
+pinned_lines() { find rides -path 'rides/*/*/*0.conf' -exec grep -H '^currency' {} + | sort; }
+
 effective_settings > before
+test -s before
+comments >> before
+pinned_lines >> before
 lines_before=$(count_lines)
 "$PROGRAM" rides --write > report
 effective_settings > after
+comments >> after
+pinned_lines >> after
 lines_after=$(count_lines)
 
-test -s before
 cmp before after
 test "$lines_after" -lt $((lines_before / 2))
 tr -d , < report | grep -q "^Saved $((lines_before - lines_after)) of $lines_before setting lines"
