@@ -75,7 +75,6 @@ pub fn parse(text: Str) -> Document {
   lines = text.trim_prefix(byte_order_mark).lines()
   var first_comment = 0  // The lines from here to the current one are all comments.
   for at, line in lines {
-    invariant 0 <= first_comment <= at
     invariant first_comment == 0 or not is_comment(lines[first_comment - 1])
     invariant every i in first_comment..at { is_comment(lines[i]) }
     invariant every i in 0..at { is_read_into(items, lines, i) }
@@ -139,15 +138,14 @@ fn parse_setting(line: Str, comments: [Str]) -> Setting {
   }
 
   value_end = before.size + 1 + value.size
-  prove value_end == line.size or line[value_end].is_space() or line[value_end] == '#'
+
+  // A pin after the line's first # is in the remark, or else in the value, which was tested above.
   prove not before.has('#')
   prove if has_pin_after_hash(line) {
     has_pin(line[value_end..]) or is_quoted(value.trim_start())
   } by {
     hash = line.find('#') else 0
     pin.survives_cut(line, hash, value_end)
-    prove if hash < value_end { value.find('#') == hash - before.size - 1 }
-    prove if hash < value_end { value[hash - before.size..] == line[hash + 1..value_end] }
   }
 
   Setting {

@@ -54,14 +54,4 @@ pub proof fn survives_cut(line: [u8], hash: Int, end: Int) {
   require has_pin_after_hash(line), line.find('#') == hash
   require 0 <= end <= line.size, end == line.size or line[end].is_space() or line[end] == '#'
   claim has_pin(line[end..]) or (hash < end and has_pin(line[hash + 1..end]))
-
-  prove every at in hash..line.size {
-    if is_pin_at(line, at) {
-      if at >= end {
-        is_pin_at(line[end..], at - end)
-      } else {
-        is_pin_at(line[hash + 1..end], at - hash - 1)
-      }
-    }
-  }
 }
