@@ -119,16 +119,19 @@ fn file_text(lines: [Text], edit rng: random.Rng) -> Text {
 }
 
 fn add_place(edit sample: Sample, name: Str, choices: [Text], edit rng: random.Rng) {
-  child_count = if name.count("/") == 2 { 0 } else { rng.below(5) }
+  child_count = if name.count("/") == 2 { 0 } else { rng.below(6) }
   if child_count == 0 { sample.zones.push(name) }
   if child_count == 0 or rng.below(4) > 0 { add_file(edit sample, name, choices, edit rng) }
-  for i in 0..child_count { add_place(edit sample, "{name}/{i}", choices, edit rng) }
+
+  // A place's children tend to agree with each other, though not always with the places above.
+  below = choices[..3] + List.filled(4, pick(choices, edit rng))
+  for i in 0..child_count { add_place(edit sample, "{name}/{i}", below, edit rng) }
 }
 
 pub fn generate(seed: u64) -> Sample {
   var sample = Sample {}, rng = random.new(seed)
   first = rng.below(values.size)
-  choices = [0, 0, 0, 0, 1, 2].map(offset => copy values[(first + offset) % values.size])
+  choices = [0, 1, 2].map(offset => copy values[(first + offset) % values.size])
   for country in countries { add_place(edit sample, country, choices, edit rng) }
   sample
 }
