@@ -34,8 +34,9 @@
   comment that starts with it but isn't directly above a setting, or one after a `#` in a value, as
   in `fee = 1 #keep @pin` or `size = 5" # @pin`. A value that's wholly inside one pair of double
   quotes, with no others, is just a value: `sign = "#1 @pin"`.
-- A line's comments go to each line that takes over any of its zones, and repeats are kept once. A
-  pinned line's comments aren't copied, though others may arrive above it.
+- A line's comments go to each line that takes over any of its zones, and repeats are kept once. The
+  comment lines above a setting count as one block, so blocks that only overlap may both be kept.
+- A pinned line's comments aren't copied, though others may arrive above it.
 - A line that no zone uses is deleted. Its comments stay, with a note that quotes the line. The
   note is also left if its value has a `#`, which may have been meant to start a comment.
 - A new line goes at the end of its file. A file that's emptied stays, since it may be a zone.
