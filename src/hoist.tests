@@ -65,6 +65,24 @@ test "an override copies the comments of a line that stays, unless that's pinned
   )
 }
 
+test "a line's comments go with its value, even if every zone has a copy of the line" {
+  expect_hoist(
+    [
+      ("c/t.conf", "# by law\nfee = 3\n"),
+      ("c/t/a.conf", "fee = 3\n"),
+      ("c/u.conf", "fee = 3 # net\n"),
+      ("c/u/a.conf", "fee = 3 # net\n"),
+    ],
+    [
+      ("c.conf", "# by law\nfee = 3 # net\n"),
+      ("c/t.conf", ""),
+      ("c/t/a.conf", ""),
+      ("c/u.conf", ""),
+      ("c/u/a.conf", ""),
+    ],
+  )
+}
+
 test "a line that no zone uses is deleted, but not its comment" {
   expect_hoist(
     [("c.conf", "# usual\nfee = 2\n"), ("c/t/a.conf", "fee = 3\n")],
