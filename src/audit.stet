@@ -153,13 +153,14 @@ fn has_in_order(lines: [Str], wanted: [Str]) -> Bool {
   found == wanted.size
 }
 
-// The line that now gives a zone its value has the comments of the line that used to.
+// The line that now gives a zone its value has the comments of the line that used to, and of any
+// deleted line that that one was a copy of.
 fn check_comments_follow(before: Snapshot, now: Snapshot, zones: [Zone]) {
   // A parent's line may have a comment from each of its zones, so it's compared only once.
   var compared = Set<(Str, Str, Str)>()
   for zone in zones {
     for (source, key) in zone.commented_lines {
-      heir = now.supplier(zone.name, key) else fail Harm.zone_changed(zone.name)
+      heir = heir_of(source, key, zone.name, before, now) else fail Harm.zone_changed(zone.name)
       if source != zone.name {
         if compared.has((source, heir, key)) { continue }
         compared.add((source, heir, key))
@@ -171,4 +172,12 @@ fn check_comments_follow(before: Snapshot, now: Snapshot, zones: [Zone]) {
       }
     }
   }
+}
+
+// The place where the zone has to find the comments that `source` had on this key.
+fn heir_of(source: Str, key: Str, zone: Str, before: Snapshot, now: Snapshot) -> Str? {
+  from source, zone
+
+  is_kept = now.value(source, key) == before.value(source, key)
+  if is_kept and before.supplier(zone, key) != source { source } else { now.supplier(zone, key) }
 }

@@ -107,6 +107,18 @@ test "a comment that doesn't follow its setting is caught, even if it would arri
   expect audit_swap(city, override, false) fails Harm.comment_lost("c/t.conf")
 }
 
+test "a line that its zones had copied keeps its comments, or else hands them on" {
+  files = files_of([("c.conf", "# why\nfee = 3\n"), ("c/t.conf", "fee = 3\n")])
+
+  tallies = tallies_of([("fee", 2, 1)])
+  expect audit(files, [[write("c/t.conf", "")]], tallies) succeeds
+  hand_on = write("c/t.conf", "# why\nfee = 3")
+  expect audit(files, [[hand_on], [write("c.conf", "")]], tallies) succeeds
+
+  text = each("# why\n", "fee = 3\n", "# why\nfee = 4\n")
+  expect audit(files, [[write("c.conf", text)]], tallies) fails Harm.comment_lost("c.conf")
+}
+
 test "a loose comment, a pinned line's and an unused line's all have to stay in their file" {
   files = files_of([
     ("c.conf", "# top\n\n# law\ntip = 1 # @pin\n# why\nfee = 2 #old\n# end\n"),

@@ -54,12 +54,12 @@ pub fn model_file(text: Str) -> ModelFile {
   file
 }
 
-// The lines that give a zone its values, by key. `zone` is a name such as us/nyc/jfk.
-pub fn model_lines(files: Files, zone: Str) -> Map<Text, ModelLine> {
-  var lines = Map<Text, ModelLine>(), folder = ""
+// For each key, the lines in and above a zone, nearest first. `zone` is a name such as us/nyc/jfk.
+fn model_lines(files: Files, zone: Str) -> Map<Text, List<ModelLine>> {
+  var lines = Map<Text, List<ModelLine>>(), folder = ""
   for name in zone.split('/') {
     for key, line in model_file(files.get("{folder}{name}.conf") else "").settings {
-      lines[key] = line
+      lines.get_or_insert(key, []).insert(0, line)
     }
 
     folder += "{name}/"
@@ -70,19 +70,29 @@ pub fn model_lines(files: Files, zone: Str) -> Map<Text, ModelLine> {
 
 pub fn model_settings(files: Files, zone: Str) -> Map<Text, Text> {
   var settings = Map<Text, Text>()
-  for key, line in model_lines(files, zone) { settings[key] = line.value }
+  for key, lines in model_lines(files, zone) { settings[key] = lines[0].value }
   settings
+}
+
+fn ModelLine.says_all_of(self, other: ModelLine) -> Bool {
+  @value == other.value and Set.of(@comments()).has_all(Set.of(other.comments()))
 }
 
 // Rules 1 and 4, as one zone sees them. These hold at every moment of a run.
 pub fn expect_zone_kept(before: Files, after: Files, zone: Str) {
   (was, now) = (model_lines(before, zone), model_lines(after, zone))
   expect now.keys().sorted() == was.keys().sorted()
-  for key, line in was {
-    expect now[key].value == line.value
+  for key, lines in was {
+    expect now[key][0].value == lines[0].value
 
     // A pin's comments stay with it.
-    expect line.is_pinned() or Set.of(now[key].comments()).has_all(Set.of(line.comments()))
+    expect lines[0].is_pinned() or now[key][0].says_all_of(lines[0])
+
+    // What was said about a value still applies to a zone that had copied it.
+    for line in lines {
+      if line.is_pinned() or line.value != lines[0].value { break }
+      expect now[key].any(heir => heir.says_all_of(line))
+    }
   }
 }
 

@@ -1,6 +1,6 @@
 // Holds the text that would be written for generated trees against each rule.
 import random
-import ./helpers { expect_zone_kept, lines_of, model_file, model_lines, pinned_lines }
+import ./helpers { expect_zone_kept, lines_of, model_file, pinned_lines }
 import ./samples { Sample, countries, generate, keys }
 import ./tree { Files }
 

@@ -69,18 +69,27 @@ pub fn Snapshot.supplier(self, zone: Str, key: Str) -> Str? {
   place
 }
 
-// The place and the key of each line whose comments have to follow this zone. Those are the lines
-// that give it a value, look commented and aren't pinned.
+// The place and the key of each line whose comments have to follow this zone. The zone has its
+// value from that line or from a copy of it further down, and neither is pinned.
 fn Snapshot.commented_lines(self, zone: Str) -> List<(Str, Str)> {
   var lines = List<(Str, Str)>()
   for place in lineage(zone) {
     own = @places.get(place) else continue
+    lines.retain(((source, key)) => {
+      value = own.values.get(key) else return true
+      @value(source, key) == value and not own.pinned.has(key)
+    })
+
     for key, _ in own.comments {
-      if not own.pinned.has(key) and @supplier(zone, key) == place { lines.push((place, key)) }
+      if not own.pinned.has(key) { lines.push((place, key)) }
     }
   }
 
   lines
+}
+
+pub fn Snapshot.value(self, place: Str, key: Str) -> Str? {
+  (try @places.get(place)).values.get(key)
 }
 
 pub fn Snapshot.comments(self, place: Str, key: Str) -> read Set<Str>? {
