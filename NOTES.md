@@ -36,6 +36,8 @@
   quotes, with no others, is just a value: `sign = "#1 @pin"`.
 - A line's comments go to each line that takes over any of its zones, and repeats are kept once. The
   comment lines above a setting count as one block, so blocks that only overlap may both be kept.
+- A zone that has an unpinned copy of a line still counts as using that line. So if the line is
+  deleted, its comments follow the zone.
 - A pinned line's comments aren't copied, though others may arrive above it.
 - A line that no zone uses is deleted. Its comments stay, with a note that quotes the line. The
   note is also left if its value has a `#`, which may have been meant to start a comment.

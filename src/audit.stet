@@ -3,7 +3,7 @@
 import ./hoist { Tally }
 import ./plan { Wave, Write }
 import ./skim { Entry, is_comment, skim }
-import ./snapshot { Snapshot, Zone }
+import ./snapshot { Snapshot, Zone, lineage }
 import ./tree { Files, extension }
 
 // Only `audit` can make one of these.
@@ -153,31 +153,25 @@ fn has_in_order(lines: [Str], wanted: [Str]) -> Bool {
   found == wanted.size
 }
 
-// The line that now gives a zone its value has the comments of the line that used to, and of any
-// deleted line that that one was a copy of.
+// The line that now gives a zone its value has the comments of the line that used to. Those of a
+// line that the zone had a copy of are on some line with that value, in the zone or above it.
 fn check_comments_follow(before: Snapshot, now: Snapshot, zones: [Zone]) {
   // A parent's line may have a comment from each of its zones, so it's compared only once.
-  var compared = Set<(Str, Str, Str)>()
+  var handed_on = Set<(Str, Str, Str)>()
   for zone in zones {
+    places = lineage(zone.name)
     for (source, key) in zone.commented_lines {
-      heir = heir_of(source, key, zone.name, before, now) else fail Harm.zone_changed(zone.name)
-      if source != zone.name {
-        if compared.has((source, heir, key)) { continue }
-        compared.add((source, heir, key))
-      }
+      nearest = [now.supplier(zone.name, key) else fail Harm.zone_changed(zone.name)]
+      heirs = if before.supplier(zone.name, key) == source { nearest[..] } else { places[..] }
+      if heirs.any(place => handed_on.has((source, place, key))) { continue }
 
       wanted = before.comments(source, key) else panic("a commented line has comments")
-      if now.comments(heir, key)?.has_all(wanted) != true {
-        fail Harm.comment_lost(source + extension)
-      }
+      heir = heirs.first_where(place => {
+        now.comments(place, key)?.has_all(wanted) == true
+          and now.value(place, key) == before.value(source, key)
+      }) else fail Harm.comment_lost(source + extension)
+
+      if source != zone.name { handed_on.add((source, heir, key)) }
     }
   }
-}
-
-// The place where the zone has to find the comments that `source` had on this key.
-fn heir_of(source: Str, key: Str, zone: Str, before: Snapshot, now: Snapshot) -> Str? {
-  from source, zone
-
-  is_kept = now.value(source, key) == before.value(source, key)
-  if is_kept and before.supplier(zone, key) != source { source } else { now.supplier(zone, key) }
 }

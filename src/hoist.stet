@@ -76,7 +76,11 @@ fn layout_of(tree: Tree, id: PlaceId, lines: Lines, edit values: Map<Str, Value>
 }
 
 // The places whose lines give a zone its value, before and after.
-data Suppliers { was: PlaceId? = none, now: PlaceId? = none }
+data Suppliers {
+  was: List<PlaceId> = [],  // the nearest line, after any deleted ones that it's a copy of
+  old_line: Line? = none,
+  now: PlaceId? = none,
+}
 
 // Which lines take over from which. Comments follow the zones: an old line's are given to each
 // line that now supplies one of its zones.
@@ -87,8 +91,13 @@ type Handover {
 }
 
 fn Handover.follow(edit self, tree: Tree, id: PlaceId, was: Layout, now: Layout, above: Suppliers) {
-  var suppliers = above
-  if was.line is not none { suppliers.was = id }
+  var suppliers = copy above
+  if was.line is not none {
+    suppliers.was.retain(source => was.line == above.old_line and not @kept.has(source))
+    suppliers.was.push(id)
+    suppliers.old_line = was.line
+  }
+
   if now.line is not none { suppliers.now = id }
   if was.line is not none and now.line == was.line { @kept.add(id) }
 
@@ -97,10 +106,10 @@ fn Handover.follow(edit self, tree: Tree, id: PlaceId, was: Layout, now: Layout,
     @follow(tree, child, was.children[i], now.children[i], suppliers)
   }
 
-  if children.is_empty() and suppliers.was is some(source) {
+  if children.is_empty() and not suppliers.was.is_empty() {
     heir = suppliers.now else panic("a zone that had a value still has one")
-    @used.add(source)
-    @sources.get_or_insert(heir, Set()).add(source)
+    @used.extend(suppliers.was)
+    @sources.get_or_insert(heir, Set()).extend(suppliers.was)
   }
 }
 

@@ -97,7 +97,7 @@ pub fn Snapshot.comments(self, place: Str, key: Str) -> read Set<Str>? {
 }
 
 // For us/nyc/jfk, this is us, us/nyc and us/nyc/jfk.
-fn lineage(name: Str) -> List<Str> {
+pub fn lineage(name: Str) -> List<Str> {
   var names: List<Str> = if name.find_last('/') is some(slash) {
     lineage(name[..slash])
   } else {
