@@ -107,6 +107,11 @@ test "countries share nothing, and values are compared as they're written" {
   expect_hoist([("c/t/a.conf", "fee = 3"), ("c/t/b.conf", "fee = 3.0")], [])
 }
 
+test "quoted values that differ after a # aren't merged, whatever other quotes they have" {
+  line = each("sign = 'driver's gate # 4'", "sign = café's 'Gate # 4'", `sign = 5" "Gate # 4"`)
+  expect_hoist([("c/t/a.conf", line), ("c/t/b.conf", line.replace("4", "7"))], [])
+}
+
 test "tallies add up over the countries" {
   files = files_of([("c.conf", "fee = 3"), ("c/t.conf", "fee = 3"), ("d.conf", "fee = 4\nid = 1")])
   tallies = hoist(tree.parse(files)).tallies
