@@ -25,6 +25,40 @@ test "a value ends at a # that stands alone outside quotes" {
   }
 }
 
+const words: List<Text> = [
+  "gate",
+  "driver's",
+  "drivers'",
+  "café's",
+  "l'été",
+  `5"`,
+  `"A"`,
+  "'A'",
+  "(4)",
+  "空港",
+]
+
+test "a # inside a quoted phrase is part of the value, whatever words are in it or before it" {
+  quote = each(`"`, "'")
+  for lead in ["", "r", `"the `, "'tis "] + words.map(word => word + " ") {
+    for first in words {
+      for last in words {
+        for tail in ["", " sign", ` sign"`, ", then"] {
+          value = "{lead}{quote}{first} # {last}{quote}{tail}"
+          expect last_setting("sign = {value}").value == value
+        }
+      }
+    }
+  }
+}
+
+test "a comment may have quotes and apostrophes of its own" {
+  value = each("3", `"Gate # 4"`, "'Gate # 4'", `["a", "b"]`, "driver's", "l'aéroport")
+  for comment in ["it's", "l'été", "café's", `the "north" one`, "was 'a'", `was ""`, `("a","b")`] {
+    expect last_setting("sign = {value} # {comment}").value == value
+  }
+}
+
 test "only the comments directly above a setting belong to it" {
   expect last_setting("# header\n\n# one\n  # two\nfee = 3\n").comments == ["# one", "  # two"]
 }
