@@ -29,7 +29,9 @@
   An empty value is a value, and doesn't unset anything.
 - A key is ASCII letters, digits, `_`, `-` and `.`. One that's set twice in a file is refused.
 - A comment beside a value starts at a `#` with a space on each side, outside quotes, or at `#@pin`.
-  So `#ff0000` and `Gate #4` are values.
+  So `#ff0000` and `Gate #4` are values. Straight after the `=`, no space is needed before the `#`.
+- Only `"` and `'` are quotes. If they don't pair up, so that the `#` may be inside them, all the
+  rest of the line is the value, as in `'driver's gate # 4'` and `"a" # 5" wide`.
 - A pin is the word `@pin` or `@pinned`, in either case. One that would miss its line is refused: a
   comment that starts with it but isn't directly above a setting, or one after a `#` in a value, as
   in `fee = 1 #keep @pin` or `size = 5" # @pin`. A value that's wholly inside one pair of double

@@ -183,9 +183,36 @@ fn comment_start(text: Str) -> Int {
     } else if byte == '"' or (byte == '\'' and not is_alphanumeric(previous)) {
       open_quote = byte
     } else if byte == '#' and previous.is_space() {
-      if text.get(at + 1)?.is_space() == true or starts_with_pin(text[at + 1..]) { return at }
+      if text.get(at + 1)?.is_space() == true or starts_with_pin(text[at + 1..]) {
+        return if may_be_quoted(text, at) { text.size } else { at }
+      }
     }
   }
 
   text.size
 }
+
+// An apostrophe or an inch mark can seem to close a quote early, as in `'driver's gate # 4'`. What
+// gives that away is a closing quote after the # that wasn't opened after it.
+fn may_be_quoted(text: Str, hash: Int) -> Bool {
+  `"'`.bytes.any(quote => text[..hash].bytes.has(quote) and closes_unopened(text[hash..], quote))
+}
+
+fn closes_unopened(comment: Str, quote: u8) -> Bool {
+  var is_open = false
+  for at in 1..comment.size {
+    if comment[at] != quote { continue }
+
+    previous = comment[at - 1]
+    next: u8 = comment.get(at + 1) else ' '
+    if is_in_word(previous) and is_in_word(next) { continue }
+
+    opens = is_in_word(next) or (previous.is_space() and not next.is_space())
+    if not opens and not is_open { return true }
+    is_open = opens
+  }
+
+  false
+}
+
+fn is_in_word(byte: u8) -> Bool { is_alphanumeric(byte) or byte >= 0x80 }
