@@ -36,6 +36,11 @@ spec fn is_quoted(value: [u8]) -> Bool {
 spec fn is_reading_of(setting: Setting, line: [u8]) -> Bool {
   if setting.statement + setting.remark != line { return false }
 
+  // The key and the value are all that the line says before its comment, apart from spaces.
+  (before, some(after)) = setting.statement.cut('=') else return false
+  if setting.key != before.trim() or setting.value != after.trim() { return false }
+  if setting.remark.trim_start().get(0) is some(first) and first != '#' { return false }
+
   // Wherever the comment is taken to start, a pin after a # is never overlooked.
   if has_pin_after_hash(line) and not setting.is_pinned and not is_quoted(setting.value) {
     return false
