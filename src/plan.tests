@@ -152,3 +152,14 @@ test "a second run has nothing to do" {
 test "the samples include trees that need every wave" {
   expect any seed in 0..seed_count { waves_for(generate(u64(seed)).files).size == order.size }
 }
+
+// Walking the whole country for each of these keys would take many minutes.
+test "a large country whose cities each have a key of their own is planned in good time" {
+  set_time_limit(60s)
+  var files: Files = Map()
+  for city in 0..20_000 {
+    for zone in ["a", "b"] { files["c/{city}/{zone}.conf"] = "toll.{city} = 1\n" }
+  }
+
+  expect for_files(files).1.values() == List.filled(20_000, Tally { before: 2, after: 1 })
+}
