@@ -2,6 +2,7 @@
 import ./document { Setting }
 import ./edits { Edits, with_comments_of }
 import ./layout { Layout, Line, Value }
+import ./outline { Outline, outline }
 import ./rearrange { rearranged }
 import ./tree { PlaceId, Tree }
 
@@ -20,7 +21,7 @@ pub fn hoist(tree: Tree) -> Hoisting {
     var by_key = Map<Str, Lines>()
     collect_lines(tree, country, edit by_key)
     for key, lines in by_key {
-      line_count = hoist_setting(tree, country, lines, edit hoisting.edits)
+      line_count = hoist_setting(outline(tree, country, lines.keys()), lines, edit hoisting.edits)
       edit tally = hoisting.tallies.get_or_insert(key, Tally {})
       tally.before += lines.size
       tally.after += line_count
@@ -41,36 +42,31 @@ fn collect_lines(tree: Tree, id: PlaceId, edit by_key: Map<Str, Lines>) {
 }
 
 // Returns the number of lines that the setting ends up with.
-fn hoist_setting(tree: Tree, country: PlaceId, lines: Lines, edit edits: List<Edits>) -> Int {
+fn hoist_setting(country: Outline, lines: Lines, edit edits: List<Edits>) -> Int {
   from lines
 
-  // Some zone always needs a setting's only line, so don't walk the country for it.
-  if lines.size == 1 { return 1 }
-
   var values = Map<Str, Value>()
-  was = layout_of(tree, country, lines, edit values)
+  was = layout_of(country, lines, edit values)
   now = rearranged(was)
   if now != was {
     var handover = Handover {}
-    handover.follow(tree, country, was, now, Suppliers {})
+    handover.follow(country, was, now, Suppliers {})
     handover.add_edits(lines, edit edits)
   }
 
   now.line_count()
 }
 
-fn layout_of(tree: Tree, id: PlaceId, lines: Lines, edit values: Map<Str, Value>) -> Layout {
+fn layout_of(part: Outline, lines: Lines, edit values: Map<Str, Value>) -> Layout {
   from lines
 
   var place = Layout { line: none }
-  if lines.get(id) is some(setting) {
+  if lines.get(part.id) is some(setting) {
     value = values.get_or_insert(setting.value, values.size)
     place.line = Line { value, is_pinned: setting.is_pinned }
   }
 
-  for child in tree.places[id].children {
-    place.children.push(layout_of(tree, child, lines, edit values))
-  }
+  for child in part.children { place.children.push(layout_of(child, lines, edit values)) }
 
   place
 }
@@ -90,7 +86,8 @@ type Handover {
   sources: Map<PlaceId, Set<PlaceId>> = Map(),  // for each line, its zones' old suppliers
 }
 
-fn Handover.follow(edit self, tree: Tree, id: PlaceId, was: Layout, now: Layout, above: Suppliers) {
+fn Handover.follow(edit self, part: Outline, was: Layout, now: Layout, above: Suppliers) {
+  id = part.id
   var suppliers = copy above
   if was.line is not none {
     suppliers.was.retain(source => was.line == above.old_line and not @kept.has(source))
@@ -101,12 +98,9 @@ fn Handover.follow(edit self, tree: Tree, id: PlaceId, was: Layout, now: Layout,
   if now.line is not none { suppliers.now = id }
   if was.line is not none and now.line == was.line { @kept.add(id) }
 
-  children = tree.places[id].children
-  for i, child in children {
-    @follow(tree, child, was.children[i], now.children[i], suppliers)
-  }
+  for i, child in part.children { @follow(child, was.children[i], now.children[i], suppliers) }
 
-  if children.is_empty() and not suppliers.was.is_empty() {
+  if part.children.is_empty() and not suppliers.was.is_empty() {
     heir = suppliers.now else panic("a zone that had a value still has one")
     @used.extend(suppliers.was)
     @sources.get_or_insert(heir, Set()).extend(suppliers.was)

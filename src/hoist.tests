@@ -1,3 +1,4 @@
+import random
 import ./helpers { files_of }
 
 // `changed` lists just the files that are edited.
@@ -117,4 +118,43 @@ test "tallies add up over the countries" {
   tallies = hoist(tree.parse(files)).tallies
   expect tallies.get("fee") == Tally { before: 3, after: 2 }
   expect tallies.get("id") == Tally { before: 1, after: 1 }
+}
+
+fn whole_outline(parsed: Tree, id: PlaceId) -> Outline {
+  Outline { id, children: parsed.places[id].children.map(child => whole_outline(parsed, child)) }
+}
+
+// A wide country, in which each city has its own share of zones with a line.
+fn sparse_country(edit rng: random.Rng) -> tree.Files {
+  var chances: List<(Text, Int)> = [("c", 80)]
+  busy_cities = rng.below(100)
+  for city in 0..rng.below(12) {
+    percent = if rng.below(100) < busy_cities { rng.below(100) } else { 0 }
+    chances.push(("c/{city}", percent))
+    for zone in 0..rng.below(12) { chances.push(("c/{city}/{zone}", percent)) }
+  }
+
+  var files: tree.Files = Map()
+  for (place, percent) in chances {
+    line = "fee = {max(rng.below(6), 3)} # {place}"
+    files["{place}.conf"] = if rng.below(100) < percent { line } else { "" }
+  }
+
+  files
+}
+
+test "the places that an outline leaves out make no difference to any edit" (seed: u64) {
+  var rng = random.new(seed)
+  for _ in 0..50 {
+    files = sparse_country(edit rng)
+    parsed = tree.parse(files)
+    country = parsed.countries[0]
+    var by_key = Map<Str, Lines>(), expected = List.filled(parsed.places.size, Edits {})
+    collect_lines(parsed, country, edit by_key)
+    for _, lines in by_key {
+      _ = hoist_setting(whole_outline(parsed, country), lines, edit expected)
+    }
+
+    expect hoist(parsed).edits == expected
+  }
 }

@@ -16,6 +16,7 @@ pub data Place {
   file: Text,
   level: Level,
   document: Document = Document {},
+  parent: PlaceId? = none,
   children: List<PlaceId> = [],
 }
 
@@ -57,6 +58,7 @@ fn Tree.find_or_add(edit self, name: Str, edit ids: Map<Text, PlaceId>) -> Place
   @places.push(Place { file: name + extension, level: Level.all[name.count("/")] })
   if name.find_last('/') is some(slash) {
     parent = @find_or_add(name[..slash], edit ids)
+    @places[id].parent = parent
     @places[parent].children.push(id)
   } else {
     @countries.push(id)
