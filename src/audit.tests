@@ -1,4 +1,5 @@
 import random
+import tasks
 import ./helpers { files_of }
 import ./samples
 
@@ -196,4 +197,21 @@ fn scramble(edit rng: random.Rng) -> Text {
   var text = ""
   for _ in 0..rng.below(5) { text += pieces[rng.below(pieces.size)] }
   text
+}
+
+const large = 10_000
+
+fn audit_in_bounded_memory(files: Files) {
+  tasks.isolated(limits: tasks.Limits { memory: 256 << 20 }, () => audit_own_plan(files))
+}
+
+test "a tidy country with many zones and many explained settings is cheap to audit" {
+  set_time_limit(60s)
+  var files: Files = Map()
+  for n in 0..large {
+    files.get_or_insert("c.conf", "").add("# why\ntoll.{n} = 1\n")
+    files["c/t/{n}.conf"] = "fee = 3\n"
+  }
+
+  expect audit_in_bounded_memory(files) succeeds
 }
