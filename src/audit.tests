@@ -1,6 +1,5 @@
 import random
-import tasks
-import ./helpers { files_of }
+import ./helpers { expect_zone_kept, files_of }
 import ./samples
 
 fn tallies_of(rows: [(Str, Int, Int)]) -> Map<Text, Tally> {
@@ -150,6 +149,41 @@ test "the program's own plans pass" (first_seed: u32) {
   }
 }
 
+// Drops or alters one line of one write, adds a line to it, or swaps two waves.
+fn damage(edit waves: List<Wave>, edit rng: random.Rng) {
+  at = rng.below(waves.size)
+  if rng.below(5) == 0 { return waves.swap(at, rng.below(waves.size)) }
+
+  edit damaged = waves[at][rng.below(waves[at].size)]
+  var lines: List<Text> = damaged.text.split('\n').map(line => "{line}")
+  line = rng.below(lines.size)
+  match rng.below(3) {
+    0 => _ = lines.remove(line)
+    1 => lines[line] = lines[line].trim_end() + "x"
+    else => lines.insert(line, "fee = 3")
+  }
+
+  damaged.text = lines.join("\n")
+}
+
+test "a damaged plan is refused, unless the model finds that it harms no zone" (seed: u64) {
+  sample = samples.generate(seed)
+  planned = plan.for_files(sample.files).0
+  if planned.is_empty() { return }
+
+  var rng = random.new(seed)
+  for _ in 0..20 {
+    var waves = copy planned, files = copy sample.files
+    damage(edit waves, edit rng)
+    check_waves(sample.files, waves) catch _ { continue }
+
+    for wave in waves {
+      plan.apply(wave, edit files)
+      for zone in sample.zones { expect_zone_kept(sample.files, files, zone) }
+    }
+  }
+}
+
 const pieces: List<Text> = [
   " ",
   "\t",
@@ -197,21 +231,4 @@ fn scramble(edit rng: random.Rng) -> Text {
   var text = ""
   for _ in 0..rng.below(5) { text += pieces[rng.below(pieces.size)] }
   text
-}
-
-const large = 10_000
-
-fn audit_in_bounded_memory(files: Files) {
-  tasks.isolated(limits: tasks.Limits { memory: 256 << 20 }, () => audit_own_plan(files))
-}
-
-test "a tidy country with many zones and many explained settings is cheap to audit" {
-  set_time_limit(60s)
-  var files: Files = Map()
-  for n in 0..large {
-    files.get_or_insert("c.conf", "").add("# why\ntoll.{n} = 1\n")
-    files["c/t/{n}.conf"] = "fee = 3\n"
-  }
-
-  expect audit_in_bounded_memory(files) succeeds
 }

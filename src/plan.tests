@@ -152,30 +152,3 @@ test "a second run has nothing to do" {
 test "the samples include trees that need every wave" {
   expect any seed in 0..seed_count { waves_for(generate(u64(seed)).files).size == order.size }
 }
-
-// Walking the whole country for each of these keys would take many minutes.
-test "a large country whose cities each have a key of their own is planned in good time" {
-  set_time_limit(60s)
-  var files: Files = Map()
-  for city in 0..20_000 {
-    for zone in ["a", "b"] { files["c/{city}/{zone}.conf"] = "toll.{city} = 1\n" }
-  }
-
-  expect for_files(files).1.values() == List.filled(20_000, Tally { before: 2, after: 1 })
-}
-
-// Each pair is where a key's two lines are, with the key's number for N.
-test "so is one with many rare keys, wherever their lines are" {
-  set_time_limit(60s)
-  places = each(["c", "c/N"], ["c", "c/t/N"], ["c/t", "c/t/N"], ["c/N", "c/N/a"])
-
-  var files: Files = Map()
-  for n in 0..20_000 {
-    files["c/empty/{n}.conf"] = ""
-    for place in places {
-      files.get_or_insert("{place.replace("N", "{n}")}.conf", "").add("toll.{n} = 1\n")
-    }
-  }
-
-  expect for_files(files).1.values() == List.filled(20_000, Tally { before: 2, after: 1 })
-}

@@ -1,0 +1,45 @@
+// Plans and audits trees that have many places and many keys, but few lines. Any work for each
+// place and each key together would go far past these limits.
+import tasks
+import ./audit
+import ./hoist { Tally }
+import ./plan
+import ./tree { Files }
+
+const large = 20_000
+
+fn audited_tallies(files: Files) -> Map<Text, Tally> {
+  tasks.isolated(limits: tasks.Limits { memory: 256 << 20 }, () => {
+    (waves, tallies) = plan.for_files(files)
+    audit.audit(files, waves, tallies).tallies
+  })
+}
+
+test "many rare keys are cheap, wherever their lines are" {
+  set_time_limit(60s)
+
+  // These are the places of a key's two lines, with the key's number for N.
+  places =
+    each(["c", "c/N"], ["c", "c/t/N"], ["c/t", "c/t/N"], ["c/N", "c/N/a"], ["c/N/a", "c/N/b"])
+
+  var files: Files = Map()
+  for n in 0..large {
+    files["c/empty/{n}.conf"] = ""
+    for place in places {
+      files.get_or_insert("{place.replace("N", "{n}")}.conf", "").add("# why\ntoll.{n} = 1\n")
+    }
+  }
+
+  expect audited_tallies(files).values() == List.filled(large, Tally { before: 2, after: 1 })
+}
+
+test "so is a tidy country with many zones and many explained settings" {
+  set_time_limit(60s)
+  var files: Files = Map()
+  for n in 0..large {
+    files.get_or_insert("c.conf", "").add("# why\ntoll.{n} = 1\n")
+    files["c/t/{n}.conf"] = "fee = 3\n"
+  }
+
+  expect audited_tallies(files).get("fee") == Tally { before: large, after: 1 }
+}
