@@ -3,7 +3,7 @@
 import ./hoist { Tally }
 import ./plan { Wave, Write }
 import ./skim { Entry, is_comment, skim }
-import ./snapshot { Snapshot, Zone, lineage }
+import ./snapshot { Lineage, Snapshot }
 import ./tree { Files, extension }
 
 // Only `audit` can make one of these.
@@ -89,46 +89,46 @@ fn count_lines(files: Files, changed: Files) -> Map<Text, Tally> {
 // These rules have to hold wherever saving stops.
 fn check_waves(files: Files, waves: [Wave]) {
   var before = Snapshot.new()
-  for file, text in files { read_into(edit before, file, text) }
+  for file, text in files { _ = read_into(edit before, file, text) }
 
-  zones = before.zones()
-  var traveling = Set<(Str, Str)>()
-  for zone in zones { traveling.extend(zone.commented_lines) }
-
+  zones_by_place = before.zones_by_place()
   var now = copy before
   for wave in waves {
+    var handed_on: HandedOn = Set()
     for write in wave {
-      // At one level, a zone depends on just one file. So partway through a wave, it has its
-      // settings from before the wave or from after it, and both are checked.
+      // At one level, a zone depends on just one file, so the order within a wave can't matter.
       if write.file.count("/") != wave[0].file.count("/") { fail Harm.mixed_levels(write.file) }
 
-      read_into(edit now, write.file, write.text)
-      check_what_stays(write, files.get(write.file) else "", traveling)
-    }
+      place = write.file.trim_suffix(extension)
+      zones = zones_by_place.get(place) else fail Harm.zone_changed(place)
+      changed_keys = read_into(edit now, write.file, write.text)
+      check_what_stays(write, files.get(write.file) else "", key => {
+        zones.any(zone => before.lineage(zone).sources(key).any(source => source.place == place))
+      })
 
-    for zone in zones {
-      if now.settings(zone.name) != before.settings(zone.name) { fail Harm.zone_changed(zone.name) }
+      // For any other zone or key, all is as it was when it was last checked.
+      for zone in zones {
+        (old_files, new_files) = (before.lineage(zone), now.lineage(zone))
+        for key in changed_keys { check_zone(zone, key, old_files, new_files, edit handed_on) }
+      }
     }
-
-    check_comments_follow(before, now, zones)
   }
 }
 
-fn read_into(edit places: Snapshot, file: Str, text: Str) {
+fn read_into(edit places: Snapshot, file: Str, text: Str) -> List<Text> {
   from file, text
 
   places.put(file.trim_suffix(extension), text) catch _ { fail Harm.unreadable(file) }
 }
 
-// A file keeps its pinned lines, and all of its comments but those of the `traveling` lines.
-fn check_what_stays(write: Write, original: Str, traveling: Set<(Str, Str)>) {
+// A file keeps its pinned lines, and all of its comments but those that travel with a key.
+fn check_what_stays(write: Write, original: Str, is_traveling: fn(Str) -> Bool) {
   (was, now) = (skim(original), skim(write.text))
   if pinned_lines(now.entries) != pinned_lines(was.entries) { fail Harm.pin_changed(write.file) }
 
-  place = write.file.trim_suffix(extension)
   var staying = List<Str>()
   for entry in was.entries {
-    if not entry.looks_commented() or traveling.has((place, entry.key)) { continue }
+    if not entry.looks_commented() or is_traveling(entry.key) { continue }
     staying.extend(entry.above)
     if entry.line.has('#') { staying.push(entry.line) }
   }
@@ -153,25 +153,27 @@ fn has_in_order(lines: [Str], wanted: [Str]) -> Bool {
   found == wanted.size
 }
 
-// The line that now gives a zone its value has the comments of the line that used to. Those of a
-// line that the zone had a copy of are on some line with that value, in the zone or above it.
-fn check_comments_follow(before: Snapshot, now: Snapshot, zones: [Zone]) {
-  // A parent's line may have a comment from each of its zones, so it's compared only once.
-  var handed_on = Set<(Str, Str, Str)>()
-  for zone in zones {
-    places = lineage(zone.name)
-    for (source, key) in zone.commented_lines {
-      nearest = [now.supplier(zone.name, key) else fail Harm.zone_changed(zone.name)]
-      heirs = if before.supplier(zone.name, key) == source { nearest[..] } else { places[..] }
-      if heirs.any(place => handed_on.has((source, place, key))) { continue }
+// The places of an old line and of a new one that was found to have its comments, and their key.
+// A parent's line may have a comment from each of its zones, so it's compared only once in a wave.
+type HandedOn = Set<(Text, Text, Text)>
 
-      wanted = before.comments(source, key) else panic("a commented line has comments")
-      heir = heirs.first_where(place => {
-        now.comments(place, key)?.has_all(wanted) == true
-          and now.value(place, key) == before.value(source, key)
-      }) else fail Harm.comment_lost(source + extension)
+fn check_zone(zone: Str, key: Str, before: Lineage, now: Lineage, edit handed_on: HandedOn) {
+  value = before.value(key)
+  if now.value(key) != value { fail Harm.zone_changed(zone) }
 
-      if source != zone.name { handed_on.add((source, heir, key)) }
-    }
+  // The line that now gives the zone its value has the comments of the line that used to. Those of
+  // a line that the zone had a copy of are on some line with that value, in the zone or above it.
+  for distance, source in before.sources(key) {
+    wanted = source.comments.get(key) else continue
+    var heirs = now.stating(key)
+    if distance == 0 { heirs.truncate(1) }
+    is_shared = source.place != zone
+    if is_shared and heirs.any(heir => handed_on.has((source.place, heir.place, key))) { continue }
+
+    heir = heirs.first_where(file => {
+      file.values[key] == value and file.comments.get(key)?.has_all(wanted) == true
+    }) else fail Harm.comment_lost(source.place + extension)
+
+    if is_shared { handed_on.add((source.place, heir.place, key)) }
   }
 }

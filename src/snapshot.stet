@@ -3,7 +3,8 @@ import ./document
 import ./skim { skim }
 
 // What one file states. Each part is by key, and `comments` has the lines that look commented.
-data Stated {
+pub data Stated {
+  place: Str,
   values: Map<Str, Str> = Map(),
   comments: Map<Str, Set<Str>> = Map(),
   pinned: Set<Str> = Set(),
@@ -14,10 +15,11 @@ pub type Snapshot { places: Map<Str, Stated> }
 
 pub fn Snapshot.new() -> Snapshot { Snapshot { places: Map() } }
 
-pub fn Snapshot.put(edit self, place: Str, text: Str) {
+// Returns the keys whose value or comments this changes.
+pub fn Snapshot.put(edit self, place: Str, text: Str) -> List<Text> {
   from place, text
 
-  var stated = Stated {}
+  var stated = Stated { place }
   for item in document.parse(text).items {
     if item is :setting(setting) { stated.values[setting.key] = setting.value }
   }
@@ -35,75 +37,82 @@ pub fn Snapshot.put(edit self, place: Str, text: Str) {
     if entry.looks_pinned() { stated.pinned.add(entry.key) }
   }
 
+  changed = differing_keys(@places.get_or_insert(place, Stated { place }), stated)
   @places[place] = stated
+  changed
 }
 
-// A place with nothing below it.
-pub data Zone { name: Str, commented_lines: List<(Str, Str)> }
-
-pub fn Snapshot.zones(self) -> List<Zone> {
-  var parents = Set<Str>()
-  for name, _ in @places { parents.extend(lineage(name).filter(above => above != name)) }
-  @places.keys()
-    .filter(name => not parents.has(name))
-    .map(name => Zone { name, commented_lines: @commented_lines(name) })
-}
-
-pub fn Snapshot.settings(self, zone: Str) -> Map<Str, Str> {
-  var settings = Map<Str, Str>()
-  for name in lineage(zone) {
-    own = @places.get(name) else continue
-    settings.reserve(own.values.size)
-    for key, value in own.values { settings[key] = value }
-  }
-
-  settings
-}
-
-// The place whose line gives a zone its value.
-pub fn Snapshot.supplier(self, zone: Str, key: Str) -> Str? {
-  from zone
-
-  var place = zone
-  while @places.get(place)?.values.has(key) != true { place = place[..try place.find_last('/')] }
-  place
-}
-
-// The place and the key of each line whose comments have to follow this zone. The zone has its
-// value from that line or from a copy of it further down, and neither is pinned.
-fn Snapshot.commented_lines(self, zone: Str) -> List<(Str, Str)> {
-  var lines = List<(Str, Str)>()
-  for place in lineage(zone) {
-    own = @places.get(place) else continue
-    lines.retain(((source, key)) => {
-      value = own.values.get(key) else return true
-      @value(source, key) == value and not own.pinned.has(key)
-    })
-
-    for key, _ in own.comments {
-      if not own.pinned.has(key) { lines.push((place, key)) }
+fn differing_keys(was: Stated, now: Stated) -> List<Text> {
+  var keys = List<Text>()
+  for key, value in was.values {
+    if now.values.get(key) != value or now.comments.get(key) != was.comments.get(key) {
+      keys.push(key)
     }
   }
 
-  lines
-}
-
-pub fn Snapshot.value(self, place: Str, key: Str) -> Str? {
-  (try @places.get(place)).values.get(key)
-}
-
-pub fn Snapshot.comments(self, place: Str, key: Str) -> read Set<Str>? {
-  (try @places.get(place)).comments.get(key)
-}
-
-// For us/nyc/jfk, this is us, us/nyc and us/nyc/jfk.
-pub fn lineage(name: Str) -> List<Str> {
-  var names: List<Str> = if name.find_last('/') is some(slash) {
-    lineage(name[..slash])
-  } else {
-    []
+  for key, _ in now.values {
+    if not was.values.has(key) { keys.push(key) }
   }
 
-  names.push(name)
+  keys
+}
+
+// For each place, the zones at or below it. A zone is a place with nothing below it.
+pub fn Snapshot.zones_by_place(self) -> Map<Str, List<Str>> {
+  var parents = Set<Str>(), zones = Map<Str, List<Str>>()
+  for name, _ in @places { parents.extend(names_upward(name)[1..]) }
+
+  for name, _ in @places {
+    if parents.has(name) { continue }
+    for place in names_upward(name) { zones.get_or_insert(place, []).push(name) }
+  }
+
+  zones
+}
+
+// For us/nyc/jfk, this is us/nyc/jfk, us/nyc and us.
+fn names_upward(name: Str) -> List<Str> {
+  var names: List<Str> = [name], place = name
+  while place.find_last('/') is some(slash) {
+    place = place[..slash]
+    names.push(place)
+  }
+
   names
+}
+
+// The files of a zone and of the places above it, nearest first.
+pub type Lineage { files: List<read Stated> }
+
+pub fn Snapshot.lineage(self, zone: Str) -> Lineage {
+  var files = List<read Stated>()
+  for place in names_upward(zone) {
+    if @places.get(place) is some(stated) { files.push(stated) }
+  }
+
+  Lineage { files }
+}
+
+pub fn Lineage.value(self, key: Str) -> Str? {
+  for file in @files {
+    if file.values.get(key) is some(value) { return value }
+  }
+
+  none
+}
+
+// The files that state the key. The first gives the zone its value.
+pub fn Lineage.stating(self, key: Str) -> List<read Stated> {
+  @files.filter(file => file.values.has(key))
+}
+
+// The files whose comments on the key have to follow the zone: the one that gives it its value, and
+// those that that line is a copy of, up to the first pin.
+pub fn Lineage.sources(self, key: Str) -> List<read Stated> {
+  var sources = @stating(key)
+  end = sources.find_where(
+    file => file.pinned.has(key) or file.values[key] != sources[0].values[key]
+  )
+  sources.truncate(end else sources.size)
+  sources
 }
