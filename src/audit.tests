@@ -33,6 +33,10 @@ test "a value that changes, appears or disappears is caught" {
   expect audit_sample([[write("c/t.conf", "tip = 1")]]) fails Harm.zone_changed("c/t/b")
 }
 
+test "so is a file that would add a zone" {
+  expect audit_sample([[write("c/t/new.conf", "")]]) fails Harm.zone_changed("c/t/new")
+}
+
 test "a lost pin and a broken file are caught" {
   expect audit_sample([[write("c/t/b.conf", "fee = 3")]]) fails Harm.pin_changed("c/t/b.conf")
   expect audit_sample([[write("c.conf", "fee")]]) fails Harm.unreadable("c.conf")
