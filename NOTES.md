@@ -10,6 +10,21 @@
   their effective settings. To be safe, a city or a country with nothing below it counts as a zone.
 - **Is `fee = 1 @pin`, with no `#`, meant as a pin?** We assume not, since `hint = enter your @pin`
   is a fair value. Such a line may be moved, and so may `fee = 1 // @pin`.
+- **Is `sign = Gate # 4` the value `Gate` and a comment?** We assume so, and merge it with
+  `sign = Gate # 5`. If the service has no comments beside values, that changes a zone, and we
+  should take the whole line as the value.
+- **Should any `@pin` that's above no setting be refused?** We only refuse a comment that starts
+  with it, so that a header can explain pins. `# legal: @pin` above a blank line pins nothing.
+- **Who has to be able to read a new file?** It gets the owner and the umask of whoever runs hoist.
+  So a value from files of mode 640 can land in one of 644, and under umask 077 the service may not
+  be able to read it. It could copy the owner and the mode of the files below it instead.
+- **Is a folder with no `.conf` file in or beside it a city?** We assume not, since it may be
+  `us/docs/`. If it's a city that has no zones yet, it gains whatever is lifted to its country.
+- **May people edit the tree during a `--write`?** We assume not. Only a file that's about to be
+  replaced is checked for edits, so if someone deletes a parent's line meanwhile, its copies still
+  go. Reading the parents again at each stage would narrow that gap, but not close it.
+- **Should comments be merged line by line?** We keep each block whole, since its lines may depend
+  on each other. So `# by law` is repeated for each zone that had a line of its own below it.
 
 ## Rules that always hold
 1. Every zone has the same settings afterward, and a setting that was unset is still unset.
@@ -49,4 +64,5 @@
   are `.conf` files below the zones' level.
 - If a file is found to have been edited since it was read, saving stops there. Editors take no
   lock, so an edit in the moment before the file is replaced can still be lost.
-- An interrupted run may leave more lines than it found, until the next run.
+- An interrupted run may leave more lines than it found, until the next run. It may also leave an
+  extra copy of a comment, which stays.
