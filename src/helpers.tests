@@ -1,9 +1,24 @@
+import file_details
+import io
 import ./tree { Files }
 
 pub fn files_of(pairs: [(Str, Str)]) -> Files {
   var files: Files = Map()
   for (name, text) in pairs { files[name] = text }
   files
+}
+
+pub data Access { user: Int, group: Int, mode: Int }
+
+// These take a name below the folder `rides`.
+pub fn access_of(name: Str) -> Access? {
+  found = try file_details.metadata_in(io.Folder.open_to_read("rides"), name)
+  Access { user: found.user, group: found.group, mode: found.mode }
+}
+
+pub fn set_access(name: Str, access: Access) {
+  rides = io.Folder.open_to_edit("rides")
+  file_details.set_metadata(rides, name, mode: access.mode, user: access.user, group: access.group)
 }
 
 // The rest is a plain model of the files, which shares no code with the program. It needn't know

@@ -1,7 +1,7 @@
 // These tests run the real main on a simulated machine.
 import sim
 import server/scenarios { CommandResult, check_concurrent, read_file, run_command, write_file }
-import ./helpers { expect_zone_kept, files_of, lines_of, model_settings, pinned_lines }
+import ./helpers { Access, expect_zone_kept, files_of, lines_of, model_settings, pinned_lines }
 import ./samples { Sample }
 import ./tree { Files }
 
@@ -241,5 +241,52 @@ test "a kill, a power cut or a bad disk loses no pin and no comment either" with
     expect_sample_kept(sample)
     expect read_file("rides/c.conf")?.contains("# <unused>\n") == true
     expect run_command("rides") == nothing_left
+  })
+}
+
+fn service(mode: Int) -> Access { Access { user: 70, group: 80, mode } }
+
+fn write_with(name: Str, text: Str, access: Access) {
+  write_file("rides/{name}", text)
+  scenarios.main_host().run_function(() => helpers.set_access(name, access))
+}
+
+fn access_of(name: Str) -> Access? {
+  scenarios.main_host().run_function(() => helpers.access_of(name))
+}
+
+test "only the service can read a lifted token, whatever root's umask is" with scenarios {
+  umask = each(0o022, 0o027, 0o077)
+  scenarios.run(main, autostart: false, () => {
+    zones = ["us/nyc/jfk.conf", "us/nyc/lga.conf"]
+    for zone in zones { write_with(zone, "token = s3\n", service(0o640)) }
+    scenarios.main_host().edit_disk(machine => { machine.default_umask = umask })
+    expected = """
+      Setting  Before  After  Saved
+      token         2      1      1
+
+      Saved 1 of 2 setting lines, changing 3 files.
+      """
+
+    expect run_command("rides --write") == CommandResult { stdout: "{expected}\n" }
+    expect read_file("rides/us/nyc.conf") == "token = s3\n"
+    expect access_of("us/nyc.conf") == service(0o640)
+    for zone in zones { expect access_of(zone) == service(0o640) }
+    expect run_command("rides --write")
+      == CommandResult { stdout: "Nothing to save in 1 setting line.\n" }
+  })
+}
+
+test "a country's new file and a city's each follow the first file below them" with scenarios {
+  scenarios.run(main, autostart: false, () => {
+    write_with("us/la/lax.conf", "unit = mi\nfee = 4\n", service(0o640))
+    write_with("us/nyc/jfk.conf", "unit = mi\nfee = 5\n", service(0o664))
+    write_with("us/nyc/lga.conf", "unit = mi\nfee = 5\n", service(0o600))
+    ending = "Saved 3 of 6 setting lines, changing 5 files."
+    expect run_command("rides --write") == CommandResult { stdout: "{savings_table}\n\n{ending}\n" }
+    expect read_file("rides/us.conf") == "unit = mi\n"
+    expect access_of("us.conf") == service(0o640)
+    expect read_file("rides/us/nyc.conf") == "fee = 5\n"
+    expect access_of("us/nyc.conf") == service(0o664)
   })
 }
