@@ -290,3 +290,66 @@ test "a country's new file and a city's each follow the first file below them" w
     expect access_of("us/nyc.conf") == service(0o664)
   })
 }
+
+fn colleague(mode: Int) -> Access { Access { user: 71, group: 81, mode } }
+
+// A colleague of the service, who isn't root, runs hoist. The pattern has nothing to change.
+fn with_colleague(pattern: Access, scene: fn()) {
+  scenarios.run(main, autostart: false, () => {
+    write_with("us/nyc/ewr.conf", "fee = 4\n", pattern)
+    for zone in ["jfk", "lga"] {
+      write_with("us/nyc/{zone}.conf", "fee = 5\n", colleague(0o600))
+    }
+
+    scenarios.main_host().edit_disk(machine => {
+      machine.user = colleague(0).user
+      machine.group = colleague(0).group
+      machine.default_umask = 0o077
+    })
+
+    scene()
+  })
+}
+
+test "a new file that can't be given away stays with whoever ran hoist" with scenarios {
+  with_colleague(Access { ..colleague(0o440), user: service(0).user }, () => {
+    expect run_command("rides --write").exit_code == 0
+    expect access_of("us/nyc.conf") == colleague(0o640)
+  })
+}
+
+test "without its group, a file is created just if the same people can read it" with scenarios {
+  (for_group, for_others) = (each(0..8), each(0..8))
+  mode = 0o600 + 8 * for_group + for_others
+  with_colleague(service(mode), () => {
+    outcome = run_command("rides --write")
+    if (for_group >= 4) == (for_others >= 4) {
+      expect outcome.exit_code == 0 and outcome.stderr == ""
+      expect access_of("us/nyc.conf") == colleague(mode)
+    } else {
+      problem = "rides/us/nyc.conf: it can't be given the group of rides/us/nyc/ewr.conf"
+      stderr = "hoist: {problem}, and that would change who may read it. {after_failed_save}\n"
+      expect outcome == CommandResult { exit_code: 3, stderr }
+      expect scenarios.main_host().run_function(() => io.list_names("rides/us")) == ["nyc"]
+      for zone in ["jfk", "lga"] { expect read_file("rides/us/nyc/{zone}.conf") == "fee = 5\n" }
+    }
+  })
+}
+
+test "after a kill, a power cut or a bad disk, every file is still the service's" with scenarios {
+  set_time_limit(120s)
+  zones: List<Text> = ["us/la/lax", "us/nyc/jfk", "us/nyc/lga"]
+  files: Files =
+    Map.of(zones, zone => ("{zone}.conf", "unit = mi\ncity = {zone.cut_last('/').0}\n"))
+  sample = Sample { files, zones }
+  scenarios.run(main, autostart: false, () => {
+    for name, text in files { write_with(name, text, service(0o640)) }
+    _ = simulate(() => run_command("rides --write"))
+    expect_sample_kept(sample)
+    for name, _ in read_back(sample) { expect access_of(name) == service(0o640) }
+
+    expect run_command("rides --write").exit_code == 0
+    expect_sample_kept(sample)
+    for name in ["us.conf", "us/nyc.conf"] { expect access_of(name) == service(0o640) }
+  })
+}
