@@ -15,9 +15,6 @@
   should take the whole line as the value.
 - **Should any `@pin` that's above no setting be refused?** We only refuse a comment that starts
   with it, so that a header can explain pins. `# legal: @pin` above a blank line pins nothing.
-- **Who has to be able to read a new file?** It gets the owner and the umask of whoever runs hoist.
-  So a value from files of mode 640 can land in one of 644, and under umask 077 the service may not
-  be able to read it. It could copy the owner and the mode of the files below it instead.
 - **Is a folder with no `.conf` file in or beside it a city?** We assume not, since it may be
   `us/docs/`. If it's a city that has no zones yet, it gains whatever is lifted to its country.
 - **May people edit the tree during a `--write`?** We assume not. Only a file that's about to be
@@ -34,6 +31,9 @@
 5. A run that is killed or fails halfway changes no zone's settings.
 6. The lines that the report says were saved are the lines that were saved.
 7. Nothing is written unless I ask for it, and every file was understood.
+8. Who may read a new file depends on its pattern (see README.md), and never on the umask.
+9. A run that can't create a file as README.md describes, or is killed while it does, changes no
+   zone's settings.
 
 ## Other rules
 - Only `key = value` lines count as lines. Comments and blank lines don't.
@@ -60,6 +60,12 @@
   note is also left if its value has a `#`, which may have been meant to start a comment.
 - A new line goes at the end of its file. A file that's emptied stays, since it may be a zone.
 - A changed file keeps its permissions and byte-order mark, and ends each line as its first ended.
+- A new file has its pattern's ACL, and not its folder's default one. It gets no set-ID or sticky
+  bit, and no other extended attribute.
+- A pattern's group is taken to decide who may read if the pattern has an ACL, or lets just one of
+  its group and everyone else read, as 640 and 604 do. Otherwise a new file that can't have that
+  group still gets the whole mode. So with 664, the group that it was created in may write it.
+- A disk error or a full quota while a new file is given its owner or group stops the saving.
 - Hidden names, and files that don't end in `.conf`, are ignored. Symbolic links are refused, and so
   are `.conf` files below the zones' level.
 - If a file is found to have been edited since it was read, saving stops there. Editors take no

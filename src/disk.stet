@@ -1,6 +1,8 @@
 // All of the program's access to files.
 import file_changes
+import file_details
 import io
+import system { OpenFile }
 import ./audit { Audited }
 import ./plan { Write }
 import ./tree { Files, extension }
@@ -23,39 +25,93 @@ pub fn load(folder: io.Folder) -> Files {
 
 fn is_hidden(name: Str) -> Bool { name.starts_with(".") or name.contains("/.") }
 
-// Each wave is durable before the next one starts.
-pub fn save(folder: io.Folder, audited: Audited) {
+// A new file wasn't created, since the wrong people could have read it.
+pub data GroupRefused { file: Text, pattern: Text }
+
+pub fn GroupRefused.message(self) -> Text {
+  "{@file}: it can't be given the group of {@pattern}, and that would change who may read it"
+}
+
+// Each wave is durable before the next one starts. `files` are those that were read.
+pub fn save(folder: io.Folder, audited: Audited, files: Files) {
   // No wave starts after one has failed, and no failure is passed over.
   claim before file_changes.save_many(_) {
-    io.Folder.sync_tree returned _ and file_changes.save_many never failed
+    io.Folder.sync_tree returned _ and file_changes.save_many never failed and create never failed
   }
 
   claim if succeeds {
-    file_changes.save_many.calls.size == audited.waves.size and file_changes.save_many never failed
+    file_changes.save_many.calls.size == audited.waves.size
+      and file_changes.save_many never failed
+      and create never failed
   }
 
   // The plan relies on what was read, which a failed run or an editor may not have synced.
   // That's so even if there's nothing left to write.
   folder.sync_tree()
+  patterns = tree.first_files_below(files)
   for wave in audited.waves {
     file_changes.save_many((edit batch) => {
-      for write in wave { stage(folder, write, edit batch) }
+      for write in wave {
+        match write.replaces {
+          some(expected) => stage(folder, write, expected, edit batch)
+          none => create(folder, write, patterns[write.file])
+        }
+      }
     })
   }
 }
 
-fn stage(folder: io.Folder, write: Write, edit batch: file_changes.SaveBatch) {
+fn stage(folder: io.Folder, write: Write, expected: Str, edit batch: file_changes.SaveBatch) {
   // Editors don't take the folder's lock.
-  if write.replaces is some(expected) and folder.read(write.file) != expected.bytes {
-    fail folder.error(write.file, :changed)
-  }
-
-  options = file_changes.SaveOptions {
-    mode: 0o666,
-    overwrite: if write.replaces is none { :nothing } else { :writable },
-  }
+  if folder.read(write.file) != expected.bytes { fail folder.error(write.file, :changed) }
 
   folder.with_parent(write.file, (parent, name) => {
-    batch.stage(parent, name, options, add => add(write.text))
+    batch.stage(parent, name, file_changes.SaveOptions {}, add => add(write.text))
   })
+}
+
+// A new file is saved by itself, since a batch can't set its owner before it has its name.
+fn create(folder: io.Folder, write: Write, pattern: Str) {
+  claim before file_changes.PendingFile.commit(_) { copy_access returned true }
+  claim if succeeds { file_changes.PendingFile.commit returned _ }
+
+  source = folder.open(pattern)
+  options = file_changes.SaveOptions { overwrite: :nothing }
+  file_changes.with_uncommitted_file_in(folder, write.file, options, draft => {
+    has_same_readers = copy_access(source, draft.file) catch e {
+      fail folder.error(write.file, e.reason)
+    }
+
+    if not has_same_readers {
+      fail GroupRefused { file: folder.name_of(write.file), pattern: source.name }
+    }
+
+    draft.file.write_at(0, write.text) catch reason { fail folder.error(write.file, reason) }
+    draft.commit()
+  })
+}
+
+const owner_may_write = 0o200
+
+// Returns false if the draft can't have the pattern's group, and that changes who may read it.
+fn copy_access(pattern: io.File, draft: OpenFile) -> Bool {
+  wanted = file_details.metadata_of(pattern)
+
+  // copy_permissions tries these too, but would take a failing disk for a refusal.
+  give_if_allowed(draft, group: wanted.group)
+  give_if_allowed(draft, user: wanted.user)
+
+  // With this mask, a group that only makes a difference to writing or running isn't insisted on.
+  if not file_details.copy_permissions(pattern, draft, mask: 0o444) { return false }
+
+  file_details.set_metadata(draft, mode: (wanted.mode & 0o777) | owner_may_write)
+  true
+}
+
+// In a container, an id from outside it is :invalid.
+fn give_if_allowed(draft: OpenFile, user: Int? = none, group: Int? = none) {
+  file_details.set_metadata(draft, user: user, group: group) catch io.Error {
+    reason: :denied | :invalid | :unsupported,
+    ..,
+  } {}
 }

@@ -49,16 +49,37 @@ fn wanted_access(given: Map<Text, Access>) -> Map<Text, Access> {
   wanted
 }
 
+fn hoist_rides() {
+  rides = io.Folder.open_to_edit("rides")
+  files = load(rides)
+  (waves, tallies) = plan.for_files(files)
+  save(rides, audit.audit(files, waves, tallies), files)
+}
+
 test "an old file keeps its access and a new one has its pattern's, under any umask" (seed: u64) {
   set_time_limit(120s)
   var rng = random.new(seed), given = Map<Text, Access>()
   Fs.ignores_modes = true
   add_places("", edit given, edit rng)
   Fs.default_umask = rng.below(0o1000)
-
-  rides = io.Folder.open_to_edit("rides")
-  files = load(rides)
-  (waves, tallies) = plan.for_files(files)
-  save(rides, audit.audit(files, waves, tallies))
+  hoist_rides()
   for file, access in wanted_access(given) { expect access_of(file) == access }
+}
+
+fn add_two_zones() {
+  for zone in ["jfk", "lga"] { Fs.write_file("rides/us/nyc/{zone}.conf", "token = s3\n") }
+}
+
+test "a file can be created on a disk that has one mode for all" {
+  Fs.fixed_mode = 0o755
+  add_two_zones()
+  hoist_rides()
+  expect io.read_text("rides/us/nyc.conf") == "token = s3\n"
+}
+
+test "set-ID and sticky bits aren't copied" {
+  add_two_zones()
+  set_access("us/nyc/jfk.conf", Access { user: 70, group: 80, mode: 0o7750 })
+  hoist_rides()
+  expect access_of("us/nyc.conf") == Access { user: 70, group: 80, mode: 0o750 }
 }

@@ -19,6 +19,7 @@ pub fn access_of(name: Str) -> Access? {
 pub fn set_access(name: Str, access: Access) {
   rides = io.Folder.open_to_edit("rides")
   file_details.set_metadata(rides, name, mode: access.mode, user: access.user, group: access.group)
+  rides.sync(name)  // Otherwise a simulated fault could undo the setup.
 }
 
 // The rest is a plain model of the files, which shares no code with the program. It needn't know

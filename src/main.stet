@@ -3,7 +3,7 @@ import cli
 import io
 import system
 import ./audit { Harm }
-import ./disk
+import ./disk { GroupRefused }
 import ./plan
 import ./report
 import ./tree { BadFile }
@@ -24,7 +24,7 @@ type Failure = no_files(folder: Text) | not_saved(io.Error) | not_printed(io.Err
 fn run(options: Options) {
   // Nothing is saved without --write, or before the files were parsed and the plan was audited.
   claim if not options.write { disk.save never called }
-  claim before disk.save(_, saved) { tree.parse returned _ and audit.audit returned saved }
+  claim before disk.save(_, saved, _) { tree.parse returned _ and audit.audit returned saved }
   claim never uses files except [files.read, io.Folder.open_to_edit, io.Folder.lock, disk.save]
 
   // The plan is audited against the files that were read.
@@ -48,7 +48,7 @@ fn run(options: Options) {
   (waves, tallies) = plan.for_files(files)
   audited = audit.audit(files, waves, tallies)
   if options.write {
-    disk.save(folder, audited) catch e { fail Failure.not_saved(e) }
+    disk.save(folder, audited, files) catch io.Error(e) { fail Failure.not_saved(e) }
   }
 
   io.with_stdout(print => {
@@ -72,6 +72,7 @@ fn main() -> u8 {
       io.Error(e) => stop(2, e.unquoted())
       Failure(:no_files(folder)) => stop(2, "{folder}: there are no {tree.extension} files")
       Failure(:not_saved(e)) => stop(3, "{e.unquoted()}. {after_failed_save}")
+      GroupRefused(refused) => stop(3, "{refused.message()}. {after_failed_save}")
       Failure(:not_printed(e)) => stop(3, "the report is incomplete: {e.unquoted()}")
       Harm(harm) => stop(4, "a bug in hoist was caught, and nothing was written: {harm}")
     }

@@ -353,3 +353,16 @@ test "after a kill, a power cut or a bad disk, every file is still the service's
     for name in ["us.conf", "us/nyc.conf"] { expect access_of(name) == service(0o640) }
   })
 }
+
+test "a disk error isn't taken to mean that a file may not be given away" with scenarios {
+  call = each(1, 2)
+  scenarios.run(main, autostart: false, () => {
+    for zone in ["jfk", "lga"] {
+      write_with("us/nyc/{zone}.conf", "fee = 5\n", service(0o600))
+    }
+
+    fault = "error(FileControl.chown_in, {call}, failed(other))"
+    expect simulate(replay: fault, () => run_command("rides --write")).exit_code == 3
+    expect access_of("us/nyc.conf") is none
+  })
+}

@@ -1,4 +1,5 @@
 // The countries, cities and zones that a folder's files describe.
+import system
 import ./document { Document, Mistake }
 
 pub const extension = ".conf"
@@ -65,4 +66,18 @@ fn Tree.find_or_add(edit self, name: Str, edit ids: Map<Text, PlaceId>) -> Place
   }
 
   id
+}
+
+// For each country's or city's file, even a missing one, the first file below it in byte order.
+pub fn first_files_below(files: Files) -> Map<Text, Text> {
+  var first = Map<Text, Text>()
+  for file in files.keys().sorted_by(name => system.raw_name_bytes(name)) {
+    var place: Str = file
+    while place.find_last('/') is some(slash) {
+      place = place[..slash]
+      _ = first.get_or_insert(place + extension, file)
+    }
+  }
+
+  first
 }

@@ -34,14 +34,20 @@ expect_exit 2 "$PROGRAM" rides
 expect_text err 'rides/pipe.conf'
 rm rides/pipe.conf
 
-# A changed file keeps its mode, and the service can read a new one.
-umask 022
+access_of() { ls -ln "$1" | awk '{ print substr($1, 1, 10), $3, $4 }'; }
+
+# A changed file keeps its mode, owner and group, and a new one takes them from its pattern.
 chmod 640 rides/us/nyc/jfk.conf
-expect_exit 0 "$PROGRAM" --write rides
-expect_text rides/us/nyc.conf 'fee = 3'
-test ! -s rides/us/nyc/jfk.conf
-test "$(ls -l rides/us/nyc/jfk.conf | cut -c1-10)" = -rw-r-----
-test "$(ls -l rides/us/nyc.conf | cut -c1-10)" = -rw-r--r--
+if [ "$(id -u)" = 0 ]; then chown 70:80 rides/us/nyc/jfk.conf; fi
+wanted=$(access_of rides/us/nyc/jfk.conf)
+for mask in 022 027 077; do
+  cp -Rp rides "$mask"
+  (umask "$mask"; expect_exit 0 "$PROGRAM" --write "$mask")
+  expect_text "$mask/us/nyc.conf" 'fee = 3'
+  test ! -s "$mask/us/nyc/jfk.conf"
+  test "$(access_of "$mask/us/nyc/jfk.conf")" = "$wanted"
+  test "$(access_of "$mask/us/nyc.conf")" = "$wanted"
+done
 
 expect_exit 2 "$PROGRAM" missing
 expect_text err 'no such file or folder'
