@@ -1,27 +1,7 @@
 # Notes
 
 ## Open questions
-- **What do the real files look like?** SPEC.md gives no format. We assume `key = value` lines with
-  `#` comments, in `COUNTRY.conf`, `COUNTRY/CITY.conf` and `COUNTRY/CITY/ZONE.conf`, and a pin that
-  is written `@pin` in a comment.
-- **Can a file unset what it inherits?** We assume not. So a value is never lifted above a zone that
-  leaves the setting unset, however many lines that would save.
-- **Does anything read a city's or a country's settings directly?** We assume not: only zones keep
-  their effective settings. To be safe, a city or a country with nothing below it counts as a zone.
-- **Is `fee = 1 @pin`, with no `#`, meant as a pin?** We assume not, since `hint = enter your @pin`
-  is a fair value. Such a line may be moved, and so may `fee = 1 // @pin`.
-- **Is `sign = Gate # 4` the value `Gate` and a comment?** We assume so, and merge it with
-  `sign = Gate # 5`. If the service has no comments beside values, that changes a zone, and we
-  should take the whole line as the value.
-- **Should any `@pin` that's above no setting be refused?** We only refuse a comment that starts
-  with it, so that a header can explain pins. `# legal: @pin` above a blank line pins nothing.
-- **Is a folder with no `.conf` file in or beside it a city?** We assume not, since it may be
-  `us/docs/`. If it's a city that has no zones yet, it gains whatever is lifted to its country.
-- **May people edit the tree during a `--write`?** We assume not. Only a file that's about to be
-  replaced is checked for edits, so if someone deletes a parent's line meanwhile, its copies still
-  go. Reading the parents again at each stage would narrow that gap, but not close it.
-- **Should comments be merged line by line?** We keep each block whole, since its lines may depend
-  on each other. So `# by law` is repeated for each zone that had a line of its own below it.
+None.
 
 ## Rules that always hold
 1. Every zone has the same settings afterward, and a setting that was unset is still unset.
@@ -36,8 +16,13 @@
    zone's settings.
 
 ## Other rules
-- Only `key = value` lines count as lines. Comments and blank lines don't.
+- The files have the format that README.md gives. Only `key = value` lines count as lines. Comments
+  and blank lines don't.
 - Countries share nothing: there's no file above them.
+- No line unsets a setting. So a value is never lifted above a zone that leaves the setting unset,
+  however many lines that would save.
+- Only zones keep their effective settings. A city or a country with nothing below it counts as one.
+- A folder with no settings file in it or beside it, such as `us/docs/`, isn't a city.
 - Of the shortest layouts, the one with the fewest new lines wins. After that, a parent's line is
   kept over its child's copy, and a new line goes no higher than it pays to.
 - Keys and values are compared as written, apart from the spaces around them, so `3` isn't `3.0`.
@@ -51,8 +36,12 @@
   comment that starts with it but isn't directly above a setting, or one after a `#` in a value, as
   in `fee = 1 #keep @pin` or `size = 5" # @pin`. A value that's wholly inside one pair of double
   quotes, with no others, is just a value: `sign = "#1 @pin"`.
+- `@pin` outside a `#` comment is no pin, so `fee = 1 @pin` and `fee = 1 // @pin` may be moved.
+- A comment above no setting is refused only if it starts with a pin. So `# legal: @pin` above a
+  blank line is allowed, and pins nothing.
 - A line's comments go to each line that takes over any of its zones, and repeats are kept once. The
-  comment lines above a setting count as one block, so blocks that only overlap may both be kept.
+  comment lines above a setting are one block, which stays whole, so blocks that only overlap may
+  both be kept.
 - A zone that has an unpinned copy of a line still counts as using that line. So if the line is
   deleted, its comments follow the zone.
 - A pinned line's comments aren't copied, though others may arrive above it.

@@ -175,6 +175,42 @@ fn with_sample(sample: Sample, scene: fn()) {
   })
 }
 
+fn expect_one_merge(files: [(Str, Str)], key: Str, line_count: Int) {
+  with_sample(Sample { files: files_of(files) }, () => {
+    expected = """
+      Setting  Before  After  Saved
+      {key.pad_end(7)}       2      1      1
+
+      Would save 1 of {line_count} setting lines, changing 3 files. Add --write to do it.
+      """
+
+    expect run_command("rides") == CommandResult { stdout: "{expected}\n" }
+  })
+}
+
+test "a # between spaces starts a comment, unless it's quoted" with scenarios {
+  jfk = "sign = Gate # 4\ndoor = \"Gate # 4\"\n"
+  lga = "sign = Gate # 5\ndoor = \"Gate # 5\"\n"
+  expect_one_merge([("us/nyc/jfk.conf", jfk), ("us/nyc/lga.conf", lga)], "sign", 4)
+}
+
+test "@pin pins nothing in a value, or late in a comment that's above no setting" with scenarios {
+  (jfk, lga) = ("# legal: @pin\n\nfee = 1 @pin\n", "fee = 1 @pin\n")
+  expect_one_merge([("us/nyc/jfk.conf", jfk), ("us/nyc/lga.conf", lga)], "fee", 2)
+}
+
+test "a folder with no settings file in it or beside it isn't a city" with scenarios {
+  expect_one_merge(
+    [
+      ("us/la/lax.conf", "unit = mi\n"),
+      ("us/nyc/jfk.conf", "unit = mi\n"),
+      ("us/docs/about.txt", "Our US cities.\n"),
+    ],
+    "unit",
+    2,
+  )
+}
+
 // Reads the file of each zone, and of each place above one.
 fn read_back(sample: Sample) -> Files {
   var files: Files = Map()
