@@ -74,6 +74,7 @@ fn stage(folder: io.Folder, write: Write, expected: Str, edit batch: file_change
 fn create(folder: io.Folder, write: Write, pattern: Str) {
   claim before file_changes.PendingFile.commit(_) { copy_access returned true }
   claim if succeeds { file_changes.PendingFile.commit returned _ }
+  claim never uses file_changes.PendingFile.commit_unsynced
 
   source = folder.open(pattern)
   options = file_changes.SaveOptions { overwrite: :nothing }
