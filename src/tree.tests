@@ -22,3 +22,15 @@ test "a bad file is named" {
   broken = files_of([("a/b.conf", "\noops")])
   expect parse(broken) fails BadFile.syntax("a/b.conf", 2, :no_equals)
 }
+
+test "the first file below a place goes by the bytes of the whole path" {
+  not_utf8 = "us/{system.decode_file_name([0x80])}.conf"
+  (first, second) = each(
+    ("us/nyc.conf", "us/nyc/jfk.conf"),
+    ("us/nyc-east/isp.conf", "us/nyc.conf"),
+    (not_utf8[..], "us/é.conf"),
+  )
+
+  files = files_of([("us-vi/stt.conf", ""), (second, ""), (first, "")])
+  expect first_files_below(files)["us.conf"] == first
+}
