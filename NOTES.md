@@ -14,20 +14,30 @@ None.
 8. Who may read a new file depends on its pattern (see README.md), and never on the umask.
 9. A run that can't create a file as README.md describes, or is killed while it does, changes no
    zone's settings.
+10. Without `--unset`, no file gains a new unset line, even for a moment. An unset line is *new* if
+    its file had no unset line for that key.
+11. With `--unset`, a setting gains unset lines in a country only if it then has strictly fewer
+    lines there than it would without the option.
+12. A zone that left a setting unset never gets a value for it, even if the run is killed halfway.
 
 ## Other rules
-- The files have the format that README.md gives. Only `key = value` lines count as lines. Comments
-  and blank lines don't.
+- The files have the format that README.md gives. Only `key = value` and `unset key` lines count as
+  lines. Comments and blank lines don't.
 - Countries share nothing: there's no file above them.
-- No line unsets a setting. So a value is never lifted above a zone that leaves the setting unset,
-  however many lines that would save.
+- Without `--unset`, a setting gets the fewest lines that need no new unset line. With it, it gets
+  the fewest of all. A country's file never gains an unset line.
 - Only zones keep their effective settings. A city or a country with nothing below it counts as one.
 - A folder with no settings file in it or beside it, such as `us/docs/`, isn't a city.
-- Of the shortest layouts, the one with the fewest new lines wins. After that, a parent's line is
-  kept over its child's copy, and a new line goes no higher than it pays to.
+- Of the shortest layouts, the one with the fewest new unset lines wins, and then the one with the
+  fewest new lines. After that, a parent's line is kept over its child's copy, and a new line goes
+  no higher than it pays to.
 - Keys and values are compared as written, apart from the spaces around them, so `3` isn't `3.0`.
   An empty value is a value, and doesn't unset anything.
-- A key is ASCII letters, digits, `_`, `-` and `.`. One that's set twice in a file is refused.
+- A key is ASCII letters, digits, `_`, `-` and `.`. One that has two lines in a file, of either
+  kind, is refused.
+- An unset line is the lower-case word `unset`, spaces or tabs, and one key, and may be indented. A
+  comment beside it starts at any `#` after a space or a tab. `unset = yes` is a setting, and
+  `unset`, `unset a b`, `unset a = 1` and `unset a#b` are refused.
 - A comment beside a value starts at a `#` with a space on each side, outside quotes, or at `#@pin`.
   So `#ff0000` and `Gate #4` are values. Straight after the `=`, no space is needed before the `#`.
 - Only `"` and `'` are quotes. If they don't pair up, so that the `#` may be inside them, all the
@@ -47,6 +57,11 @@ None.
 - A pinned line's comments aren't copied, though others may arrive above it.
 - A line that no zone uses is deleted. Its comments stay, with a note that quotes the line. The
   note is also left if its value has a `#`, which may have been meant to start a comment.
+- An unpinned unset line that isn't needed is deleted. If a zone that used it then has no line for
+  that key in or above it, its comments stay, with a note that quotes the line. They also go to any
+  lines that take over its other zones. A line with no comments leaves no note.
+- Without `--unset`, the report's last line says how many more lines the option would save, if any.
+  With it, the report lists any new unset lines, in byte order of path and then of key.
 - A new line goes at the end of its file. A file that's emptied stays, since it may be a zone.
 - A changed file keeps its permissions and byte-order mark, and ends each line as its first ended.
 - A new file has its pattern's ACL, and not its folder's default one. It gets no set-ID or sticky
@@ -60,4 +75,5 @@ None.
 - If a file is found to have been edited since it was read, saving stops there. Editors take no
   lock, so an edit in the moment before the file is replaced can still be lost.
 - An interrupted run may leave more lines than it found, until the next run. It may also leave an
-  extra copy of a comment, which stays.
+  extra copy of a comment, which stays. Unset lines that it wrote aren't new to the next run, which
+  doesn't list them.
