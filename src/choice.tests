@@ -1,5 +1,3 @@
-import ./layout { Line }
-
 fn city(own: Value?, zones: [Value]) -> Layout {
   Layout {
     line: own.map(value => Line { value }),
@@ -8,27 +6,27 @@ fn city(own: Value?, zones: [Value]) -> Layout {
 }
 
 test "a city states its zones' commonest value" {
-  expect best_value(city(none, [1, 2, 2]), none, none) == 2
+  expect best_line(city(none, [1, 2, 2]), none, none) == Line { value: 2 }
 }
 
 test "a city states nothing if that saves nothing" {
-  expect best_value(city(none, [1, 2, 3]), none, none) is none
-  expect best_value(city(none, [1, 2, 2]), none, 1) is none
+  expect best_line(city(none, [1, 2, 3]), none, none) is none
+  expect best_line(city(none, [1, 2, 2]), none, 1) is none
 }
 
 test "a tie goes to the line that's already there" {
-  expect best_value(city(2, [1, 1, 2, 2]), none, none) == 2
+  expect best_line(city(2, [1, 1, 2, 2]), none, none) == Line { value: 2 }
 }
 
 test "a country counts the cities that it spares a line, and not their zones" {
   cities: List<Layout> = [city(none, [1, 1, 1, 1, 1]), city(none, [2, 2]), city(none, [2, 2])]
-  expect best_value(Layout { line: none, children: cities }, none, none) == 2
+  expect best_line(Layout { line: none, children: cities }, none, none) == Line { value: 2 }
 }
 
 test "a value that only one city uses isn't lifted to the country" {
-  expect best_value(Layout { line: none, children: [city(none, [1, 1])] }, none, none) is none
+  expect best_line(Layout { line: none, children: [city(none, [1, 1])] }, none, none) is none
 }
 
 test "a city keeps a line that its only zone repeats" {
-  expect best_value(city(1, [1]), none, none) == 1
+  expect best_line(city(1, [1]), none, none) == Line { value: 1 }
 }

@@ -3,7 +3,8 @@
 // Stands for a value's text. Two lines have the same number exactly if their values are equal.
 pub type Value = Int
 
-pub data Line { value: Value, is_pinned: Bool = false }
+// An unset line has no value.
+pub data Line { value: Value?, is_pinned: Bool = false }
 
 // A layout with no children is a zone.
 pub data Layout { line: Line?, children: List<Layout> = [] }
@@ -25,18 +26,18 @@ pub fn Layout.line_count(self) -> Int {
   count
 }
 
-// Whether every zone gets a value from the layout's own lines.
-pub spec fn sets_every_zone(layout: Layout) -> Bool {
+// Whether every zone has one of the layout's own lines in or above it.
+pub spec fn covers_every_zone(layout: Layout) -> Bool {
   if layout.line is not none { return true }
-  not layout.children.is_empty() and every child in layout.children { sets_every_zone(child) }
+  not layout.children.is_empty() and every child in layout.children { covers_every_zone(child) }
 }
 
-pub fn Layout.has_unset_zone(self, inherited: Value?) -> Bool {
-  claim result == (inherited is none and not sets_every_zone(self))
+// Whether the value in effect here reaches a zone, with no lower line in its way.
+pub fn Layout.reaches_zone(self) -> Bool {
+  claim result == (@children.is_empty() or any child in @children { not covers_every_zone(child) })
 
-  if effective(@line, inherited) is not none { return false }
   for child in @children {
-    if child.has_unset_zone(none) { return true }
+    if child.line is none and child.reaches_zone() { return true }
   }
 
   @children.is_empty()
@@ -44,11 +45,16 @@ pub fn Layout.has_unset_zone(self, inherited: Value?) -> Bool {
 
 pub fn Layout.is_pinned(self) -> Bool { @line is some(line) and line.is_pinned }
 
-test "a zone is unset if no line above it gives a value" {
+// With none, this asks whether the place has an unset line.
+pub fn Layout.states(self, value: Value?) -> Bool { @line is some(line) and line.value == value }
+
+test "a place's value reaches a zone that has no line of either kind" {
   zones: List<Layout> = [Layout { line: Line { value: 1 } }, Layout { line: none }]
   city = Layout { line: none, children: zones }
   expect city.line_count() == 1
-  expect city.has_unset_zone(none)
-  expect not city.has_unset_zone(2)
-  expect not Layout { line: Line { value: 2 }, children: zones }.has_unset_zone(none)
+  expect city.reaches_zone()
+  expect Layout { line: Line { value: 2 }, children: [city] }.reaches_zone()
+
+  covered = Layout { line: Line { value: each(none, 2) }, children: zones }
+  expect not Layout { line: none, children: [covered] }.reaches_zone()
 }

@@ -1,12 +1,12 @@
 // Lays one setting out again in fewer lines. The rules are proved for whatever values
 // choice.stet picks, so a mistake there could only cost lines.
 import ./choice
-import ./layout { Layout, Line, Value, effective, lines_in, sets_every_zone }
+import ./layout { Layout, Line, Value, effective, lines_in, covers_every_zone }
 
 // Both layouts have the same places, and each zone gets the same value from both, or none.
 spec fn same_zones(was: Layout, was_inherited: Value?, now: Layout, inherited: Value?) -> Bool {
-  was_here: Value? = was.line?.value else was_inherited
-  here: Value? = now.line?.value else inherited
+  was_here: Value? = if was.line is some(line) { line.value } else { was_inherited }
+  here: Value? = if now.line is some(line) { line.value } else { inherited }
   if was.children.size != now.children.size { return false }
   if was.children.is_empty() { return was_here == here }
   every i in 0..was.children.size { same_zones(was.children[i], was_here, now.children[i], here) }
@@ -20,6 +20,15 @@ spec fn keeps_pins(was: Layout, now: Layout) -> Bool {
     and every i in 0..was.children.size { keeps_pins(was.children[i], now.children[i]) }
 }
 
+spec fn has_unset_line(place: Layout) -> Bool { place.line is some(line) and line.value is none }
+
+// Each unset line is in a place that already had one.
+spec fn adds_no_unset(was: Layout, now: Layout) -> Bool {
+  if has_unset_line(now) and not has_unset_line(was) { return false }
+  was.children.size == now.children.size
+    and every i in 0..was.children.size { adds_no_unset(was.children[i], now.children[i]) }
+}
+
 pub fn rearranged(country: Layout) -> Layout {
   // Every zone keeps its value, and one that had none still has none.
   claim same_zones(country, none, result, none)
@@ -30,6 +39,9 @@ pub fn rearranged(country: Layout) -> Layout {
   // Nothing changes unless that saves a line.
   claim result == country or lines_in(result) < lines_in(country)
 
+  // No place gains an unset line.
+  claim adds_no_unset(country, result)
+
   proposed = laid_out(country, none, none)
   if proposed.line_count() < country.line_count() { return proposed }
 
@@ -39,10 +51,11 @@ pub fn rearranged(country: Layout) -> Layout {
 
 // Lays out a place that used to inherit `was_inherited`, and will now inherit `inherited`.
 fn laid_out(place: Layout, was_inherited: Value?, inherited: Value?) -> Layout {
-  // No line can unset a value, so none may reach a zone that has to stay unset.
-  proved require inherited is none or was_inherited is not none or sets_every_zone(place)
+  // A value may only come down toward an unset zone if there's an unset line to stop it.
+  proved require inherited is none or was_inherited is not none or covers_every_zone(place)
   claim same_zones(place, was_inherited, result, inherited)
   claim keeps_pins(place, result)
+  claim adds_no_unset(place, result)
 
   line = new_line(place, was_inherited, inherited)
   was_here = effective(place.line, was_inherited)
@@ -55,12 +68,13 @@ fn laid_out(place: Layout, was_inherited: Value?, inherited: Value?) -> Layout {
 
 fn new_line(place: Layout, was_inherited: Value?, inherited: Value?) -> Line? {
   if place.is_pinned() { return place.line }
-  if place.has_unset_zone(was_inherited) { return none }
 
-  value = try if place.children.is_empty() {
-    effective(place.line, was_inherited)
-  } else {
-    choice.best_value(place, was_inherited, inherited)
+  // A zone has no choice of value, and nor has a place that a zone relies on to stay unset.
+  var value = effective(place.line, was_inherited)
+  is_forced = place.children.is_empty() or (value is none and place.reaches_zone())
+  if not is_forced {
+    value = (try choice.best_line(place, was_inherited, inherited)).value
+    if value is none and not place.states(none) { return none }
   }
 
   if inherited == value { none } else { Line { value } }
@@ -68,10 +82,13 @@ fn new_line(place: Layout, was_inherited: Value?, inherited: Value?) -> Line? {
 
 proof fn unchanged_keeps_rules(place: Layout, inherited: Value?) {
   claim same_zones(place, inherited, place, inherited) and keeps_pins(place, place)
+  claim adds_no_unset(place, place)
 
   here = effective(place.line, inherited)
   prove every child in place.children {
-    same_zones(child, here, child, here) and keeps_pins(child, child)
+    same_zones(child, here, child, here)
+      and keeps_pins(child, child)
+      and adds_no_unset(child, child)
   } by {
     unchanged_keeps_rules(child, here)
   }

@@ -6,6 +6,10 @@ fn pinned(value: Value, take children: List<Layout> = []) -> Layout {
   Layout { line: Line { value, is_pinned: true }, children }
 }
 
+fn unset(take children: List<Layout> = []) -> Layout {
+  Layout { line: Line { value: none }, children }
+}
+
 test "a common value is lifted, and the exception keeps its line" {
   expect rearranged(place(none, [place(1), place(1), place(2)]))
     == place(1, [place(none), place(none), place(2)])
@@ -19,6 +23,19 @@ test "a parent changes its value, and the zone that relied on it gets an overrid
 test "nothing is lifted above an unset zone" {
   city = place(none, [place(1), place(1), place(1), place(none)])
   expect rearranged(city) == city
+}
+
+test "a value is lifted above an unset line that's already there" {
+  expect rearranged(place(none, [place(1), place(1), place(1), unset()]))
+    == place(1, [place(none), place(none), place(none), unset()])
+}
+
+test "an unset line that isn't needed is deleted" {
+  expect rearranged(unset([place(1), unset()])) == place(none, [place(1), place(none)])
+}
+
+test "a value goes down if that saves unset lines" {
+  expect rearranged(place(1, [place(none), unset()])) == place(none, [place(1), place(none)])
 }
 
 test "pinned lines stay, even when they're redundant or unused" {
@@ -36,7 +53,9 @@ test "a layout that can only be matched is left alone" {
 
 // The rest compares with a search of every possible layout of a small country.
 
-type Digit = Int where 1 <= it <= 3
+const unset_digit = 4
+
+type Digit = Int where 1 <= it <= unset_digit
 type Cell = empty | stated(Digit) | pin(Digit)
 
 // Each shape lists the parent of every place but the country, which is place 0.
@@ -55,22 +74,39 @@ fn build(parents: [Int], cells: [Cell], id: Int) -> Layout {
 
   match cells[id] {
     :empty => place(none, children)
-    :stated(value) => place(value, children)
-    :pin(value) => pinned(value, children)
+    :stated(digit) | :pin(digit) => {
+      value: Value? = if digit == unset_digit { none } else { digit }
+      Layout { line: Line { value, is_pinned: cells[id] is :pin(_) }, children }
+    }
   }
 }
 
-// `values` has what each place states. Both there and in the result, 0 is no value.
-fn zone_values(parents: [Int], values: [Int]) -> List<Int> {
-  var found = List<Int>()
-  for zone in 0..values.size {
-    if parents.has(zone) { continue }
-    var at = zone
-    while at > 0 and values[at] == 0 { at = parents[at - 1] }
-    found.push(values[at])
+// `values` has what each place states, or 0 if it has no line.
+fn zone_value(parents: [Int], values: [Int], zone: Int) -> Int {
+  var at = zone
+  while at > 0 and values[at] == 0 { at = parents[at - 1] }
+  if values[at] == 0 { unset_digit } else { values[at] }
+}
+
+// Tries every digit in every place, and drops a layout as soon as it breaks a pin or a zone.
+fn fair_layouts(parents: [Int], cells: [Cell], given: [Int]) -> List<List<Int>> {
+  var layouts: List<List<Int>> = [[]]
+  for id, cell in cells {
+    var longer = List<List<Int>>()
+    for start in layouts {
+      for digit in 0..=unset_digit {
+        if cell is :pin(_) and digit != given[id] { continue }
+        values = start + [digit]
+        if parents.has(id) or zone_value(parents, values, id) == zone_value(parents, given, id) {
+          longer.push(values)
+        }
+      }
+    }
+
+    layouts = longer
   }
 
-  found
+  layouts
 }
 
 // The fewest lines that will do, and the fewest of those that are new.
@@ -80,20 +116,16 @@ fn search(parents: [Int], cells: [Cell]) -> (Int, Int) {
     :stated(n) | :pin(n) => Int(n)
   })
 
-  wanted = zone_values(parents, given)
   var best = (given.count(value => value != 0), 0)
-  for code in 0..(1 << (2 * cells.size)) {
-    values = List.filled_by(cells.size, i => (code >> (2 * i)) & 3)
-    var lines = 0, new_lines = 0, has_pins = true
+  for values in fair_layouts(parents, cells, given) {
+    var lines = 0, new_unsets = 0, new_lines = 0
     for i, value in values {
       if value != 0 { lines += 1 }
+      if value == unset_digit and value != given[i] { new_unsets += 1 }
       if value != 0 and value != given[i] { new_lines += 1 }
-      if cells[i] is :pin(_) and value != given[i] { has_pins = false }
     }
 
-    if has_pins and (lines, new_lines) < best and zone_values(parents, values) == wanted {
-      best = (lines, new_lines)
-    }
+    if new_unsets == 0 and (lines, new_lines) < best { best = (lines, new_lines) }
   }
 
   best
@@ -115,9 +147,9 @@ test "no layout has fewer lines, or as few with a smaller change" (cells: [Cell;
   for parents in shapes { expect_best(parents, cells) }
 }
 
-test "the same holds for every small country that has two values and no pins" {
+test "the same holds for every small country that has two kinds of line and no pins" {
   set_time_limit(120s)
-  kinds: List<Cell> = [:empty, :stated(1), :stated(2)]
+  kinds: List<Cell> = [:empty, :stated(1), :stated(each(2, unset_digit))]
   for code in 0..3.pow(7) {
     cells = List.filled_by(7, i => kinds[code / 3.pow(i) % 3])
     for parents in shapes { expect_best(parents, cells) }
