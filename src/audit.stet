@@ -92,7 +92,7 @@ fn check_waves(files: Files, waves: [Wave]) {
   for file, text in files { _ = read_into(edit before, file, text) }
 
   zones_by_place = before.zones_by_place()
-  var now = copy before
+  var now = copy before, stranded: Stranded = Map()
   for wave in waves {
     var handed_on: HandedOn = Set()
     for write in wave {
@@ -102,15 +102,31 @@ fn check_waves(files: Files, waves: [Wave]) {
       place = write.file.trim_suffix(extension)
       zones = zones_by_place.get(place) else fail Harm.zone_changed(place)
       changed_keys = read_into(edit now, write.file, write.text)
-      check_what_stays(write, files.get(write.file) else "", key => {
-        zones.any(zone => before.lineage(zone).sources(key).any(source => source.place == place))
-      })
 
       // For any other zone or key, all is as it was when it was last checked.
       for zone in zones {
         (old_files, new_files) = (before.lineage(zone), now.lineage(zone))
-        for key in changed_keys { check_zone(zone, key, old_files, new_files, edit handed_on) }
+        for key in changed_keys {
+          check_zone(zone, key, old_files, new_files, edit handed_on, edit stranded)
+        }
       }
+    }
+  }
+
+  for (place, key), zones in stranded {
+    if zones.any(zone => not now.lineage(zone).stating(key).is_empty()) {
+      fail Harm.comment_lost(place + extension)
+    }
+  }
+
+  for wave in waves {
+    for write in wave {
+      place = write.file.trim_suffix(extension)
+      check_what_stays(write, files.get(write.file) else "", key => {
+        not stranded.has((place, key)) and zones_by_place[place].any(zone => {
+          before.lineage(zone).sources(key).any(source => source.place == place)
+        })
+      })
     }
   }
 }
@@ -157,7 +173,18 @@ fn has_in_order(lines: [Str], wanted: [Str]) -> Bool {
 // A parent's line may have a comment from each of its zones, so it's compared only once in a wave.
 type HandedOn = Set<(Text, Text, Text)>
 
-fn check_zone(zone: Str, key: Str, before: Lineage, now: Lineage, edit handed_on: HandedOn) {
+// By the place and key of an old unset line, the zones that its comments didn't follow. Those have
+// to end up with no line for the key, and the comments have to stay in their file.
+type Stranded = Map<(Text, Text), List<Text>>
+
+fn check_zone(
+  zone: Str,
+  key: Str,
+  before: Lineage,
+  now: Lineage,
+  edit handed_on: HandedOn,
+  edit stranded: Stranded,
+) {
   value = before.value(key)
   if now.value(key) != value { fail Harm.zone_changed(zone) }
 
@@ -172,7 +199,11 @@ fn check_zone(zone: Str, key: Str, before: Lineage, now: Lineage, edit handed_on
 
     heir = heirs.first_where(file => {
       file.values[key] == value and file.comments.get(key)?.has_all(wanted) == true
-    }) else fail Harm.comment_lost(source.place + extension)
+    }) else {
+      if value is not none { fail Harm.comment_lost(source.place + extension) }
+      stranded.get_or_insert((source.place, key), []).push(zone)
+      continue
+    }
 
     if is_shared { handed_on.add((source.place, heir.place, key)) }
   }

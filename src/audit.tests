@@ -137,6 +137,30 @@ test "a loose comment, a pinned line's and an unused line's all have to stay in 
   expect audit(files, [[write("c.conf", text)]], tallies) fails Harm.comment_lost("c.conf")
 }
 
+test "an unset line that a zone needs can't be dropped, or made empty" {
+  files = files_of([("c.conf", "fee = 3"), ("c/t.conf", "unset fee")])
+  waves: List<Wave> = [[write("c/t.conf", each("", "fee ="))]]
+  expect audit(files, waves, Map()) fails Harm.zone_changed("c/t")
+}
+
+test "an unset line's comments stay in its file if a zone ends up with no line" {
+  files = files_of([("c.conf", "# why\nunset fee # old\n"), ("c/t.conf", "")])
+  tallies = tallies_of([("fee", 1, 0)])
+  fair = "# why\n# Removed: unset fee # old\n"
+  expect audit(files, [[write("c.conf", fair)]], tallies) succeeds
+
+  text = fair.replace(each("# why\n", " # old"), "")
+  expect audit(files, [[write("c.conf", text)]], tallies) fails Harm.comment_lost("c.conf")
+}
+
+test "they still have to follow a zone that has a line" {
+  files = files_of([("c.conf", "unset fee # why"), ("c/t.conf", "unset fee"), ("c/u.conf", "")])
+  tallies = tallies_of([("fee", 2, 1)])
+  note = write("c.conf", "# Removed: unset fee # why")
+  expect audit(files, [[write("c/t.conf", "unset fee # why")], [note]], tallies) succeeds
+  expect audit(files, [[note]], tallies) fails Harm.comment_lost("c.conf")
+}
+
 fn audit_own_plan(files: Files) {
   (waves, tallies) = plan.for_files(files)
   _ = audit(files, waves, tallies)
@@ -164,7 +188,7 @@ fn damage(edit waves: List<Wave>, edit rng: random.Rng) {
   match rng.below(3) {
     0 => _ = lines.remove(line)
     1 => lines[line] = lines[line].trim_end() + "x"
-    else => lines.insert(line, "fee = 3")
+    else => lines.insert(line, if rng.below(2) == 0 { "fee = 3" } else { "unset fee" })
   }
 
   damaged.text = lines.join("\n")
@@ -211,16 +235,17 @@ const pieces: List<Text> = [
 // The samples are all well formed, but these files are whatever the parser lets through.
 test "so do its plans for scrambled files, unless a file is refused" (seed: u64) {
   var rng = random.new(seed), accepted = 0
+  start = each("s =", "unset s #")
   for _ in 0..500 {
     value = scramble(edit rng)
     var files: Files = Map()
     for name in ["c", "c/t", "c/t/a", "c/t/b", "c/t/d", "c/u"] {
       files["{name}.conf"] = match rng.below(6) {
         0 => ""
-        1 => "s ={value}"
-        2 => "s ={value}{scramble(edit rng)}"
-        3 => "s ={value} # {scramble(edit rng)}"
-        else => "#{scramble(edit rng)}\ns={value}"
+        1 => "{start}{value}"
+        2 => "{start}{value}{scramble(edit rng)}"
+        3 => "{start}{value} # {scramble(edit rng)}"
+        else => "#{scramble(edit rng)}\n{start.replace(" =", "=")}{value}"
       }
     }
 

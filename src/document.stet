@@ -6,7 +6,7 @@ pub const byte_order_mark = "\u{feff}"
 // `statement` and `remark` together are the line as it was written.
 pub data Setting {
   key: Str,
-  value: Str,
+  value: Str?,  // none for an unset line
   statement: Str,
   remark: Str = "",          // whatever follows the value: spaces, and perhaps a comment
   comments: List<Str> = [],  // the comment lines directly above it
@@ -21,6 +21,7 @@ pub data Document { items: List<Item> = [], newline: Str = "\n", has_byte_order_
 pub table Mistake | message: Str {
   no_equals       | "expected `key = value`, a comment or a blank line"
   bad_key         | "a key is made of letters, digits, `_`, `-` and `.`"
+  bad_unset       | "expected one key after `unset`, and then at most a comment"
   repeated_key    | "this key is already set in this file"
   stray_pin       | "this @pin isn't directly above a setting"
   pin_in_value    | "this @pin is part of the value: put it in a comment directly above the line"
@@ -37,14 +38,19 @@ spec fn is_reading_of(setting: Setting, line: [u8]) -> Bool {
   if setting.statement + setting.remark != line { return false }
 
   // The key and the value are all that the line says before its comment, apart from spaces.
-  (before, some(after)) = setting.statement.cut('=') else return false
-  if setting.key != before.trim() or setting.value != after.trim() { return false }
+  if setting.value is some(value) {
+    (before, some(after)) = setting.statement.cut('=') else return false
+    if setting.key != before.trim() or value != after.trim() { return false }
+  } else {
+    after = setting.statement.trim_start().strip_prefix("unset") else return false
+    if setting.key != after.trim() or setting.key.has('=') { return false }
+  }
+
   if setting.remark.trim_start().get(0) is some(first) and first != '#' { return false }
 
   // Wherever the comment is taken to start, a pin after a # is never overlooked.
-  if has_pin_after_hash(line) and not setting.is_pinned and not is_quoted(setting.value) {
-    return false
-  }
+  has_quoted_value = setting.value is some(value) and is_quoted(value)
+  if has_pin_after_hash(line) and not setting.is_pinned and not has_quoted_value { return false }
 
   is_pinned_from_above = any comment in setting.comments { has_pin(comment) }
   setting.is_pinned == (has_pin(setting.remark) or is_pinned_from_above)
@@ -91,7 +97,7 @@ pub fn parse(text: Str) -> Document {
     if line.is_blank() {
       items.append(loose_lines(lines, first_comment, at + 1))
     } else {
-      setting = parse_setting(line, lines[first_comment..at]) catch mistake {
+      setting = parse_line(line, lines[first_comment..at]) catch mistake {
         fail SyntaxError { line_number, mistake }
       }
 
@@ -128,12 +134,43 @@ fn loose_lines(lines: [Str], start: Int, end: Int) -> List<Item> {
 
 const key_chars = ascii_set_where(c => c is 'a'..='z' | 'A'..='Z' | '0'..='9' | '_' | '-' | '.')
 
+const gap_chars = ascii_set(" \t")
+
+fn is_key(text: Str) -> Bool { not text.is_empty() and text.skip(0, key_chars) == text.size }
+
+fn parse_line(line: Str, comments: [Str]) -> Setting {
+  claim if succeeds { is_reading_of(result, line) and result.comments == comments }
+
+  if is_meant_to_unset(line) { parse_unset(line, comments) } else { parse_setting(line, comments) }
+}
+
+// `unset = yes` and `unsettled = yes` are ordinary settings.
+fn is_meant_to_unset(line: Str) -> Bool {
+  rest = line.trim_start().strip_prefix("unset") else return false
+  rest.is_empty() or (gap_chars.has(rest[0]) and not rest.trim_start().starts_with("="))
+}
+
+fn parse_unset(line: Str, comments: [Str]) -> Setting {
+  claim if succeeds { is_reading_of(result, line) and result.comments == comments }
+
+  hash = line.find_or_end('#')
+  statement = line[..hash].trim_end()
+  after = statement.trim_start().strip_prefix("unset") else fail Mistake.bad_unset
+  key = after.trim()
+  if not is_key(key) { fail Mistake.bad_unset }
+  if hash < line.size and not gap_chars.has(line[hash - 1]) { fail Mistake.bad_unset }
+
+  remark = line[statement.size..]
+  is_pinned = mentions_pin(remark) or comments.any(mentions_pin)
+  Setting { key, value: none, statement, remark, comments, is_pinned }
+}
+
 fn parse_setting(line: Str, comments: [Str]) -> Setting {
   claim if succeeds { is_reading_of(result, line) and result.comments == comments }
 
   (before, some(after)) = line.cut('=') else fail Mistake.no_equals
   key = before.trim()
-  if key.is_empty() or key.skip(0, key_chars) < key.size { fail Mistake.bad_key }
+  if not is_key(key) { fail Mistake.bad_key }
 
   value = after[..comment_start(after.trim_end())].trim_end()
   if value.cut('#').1 is some(rest)

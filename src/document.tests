@@ -126,3 +126,38 @@ test "any value is read without losing a byte" (rest: Text) {
   expect setting.statement + setting.remark == line
   expect setting.remark.is_blank() or is_comment(setting.remark)
 }
+
+test "an unset line has a key and no value, and its comment starts at any # after a gap" {
+  statement = each("unset fee", " \tunset \t fee")
+  remark = each("", " ", " #", "\t#old", "  # was fee = 2", ` # "`)
+  expect last_setting(statement + remark) == Setting { key: "fee", value: none, statement, remark }
+}
+
+test "a key may be called unset" {
+  for (line, key) in [
+    ("unset = yes", "unset"),
+    ("unset=yes", "unset"),
+    ("unset.a = yes", "unset.a"),
+  ] {
+    expect last_setting(line) == Setting { key, value: "yes", statement: line }
+  }
+
+  expect last_setting("unset unset").key == "unset"
+}
+
+test "an unset line may be pinned" {
+  expect last_setting(each("unset a # @pin", "unset a #keep @pin", "# @pin\nunset a")).is_pinned
+}
+
+test "an unset line needs the lower-case word and exactly one key, which has no other line" {
+  line = each("unset", "unset ", "unset a b", "unset a = 1", "unset a#b", "unset # a", "unset é")
+  expect parse(line) fails SyntaxError { line_number: 1, mistake: :bad_unset }
+  expect parse(each("Unset a", "unseta", "unset\u{c}a")) fails SyntaxError {
+    mistake: :no_equals,
+    ..,
+  }
+
+  for text in ["unset a\na = 1", "a = 1\nunset a", "unset a\nunset a"] {
+    expect parse(text) fails SyntaxError { line_number: 2, mistake: :repeated_key }
+  }
+}

@@ -5,7 +5,7 @@ import ./document { Document, Setting, byte_order_mark, is_comment }
 pub data Edits {
   stated: Map<Str, Setting> = Map(),  // lines to add, or to put in place of the file's own
   removed: Set<Str> = Set(),
-  unused: Set<Str> = Set(),  // removed or replaced lines whose comments have nowhere to go
+  unused: Set<Str> = Set(),  // removed or replaced lines whose comments have to stay in the file
 }
 
 pub fn Edits.is_empty(self) -> Bool { @stated.is_empty() and @removed.is_empty() }
@@ -64,12 +64,13 @@ fn add_setting(edit lines: List<Text>, setting: Setting) {
 // Keeps a deleted line's comments, says what they were about, and parts them from the next line.
 fn leave_comments(edit lines: List<Text>, setting: Setting) {
   // What follows a # in the value may have been meant as a comment, as in `fee = 2 #old rate`.
-  if setting.comments.is_empty() and setting.remark.is_blank() and not setting.value.has('#') {
+  if setting.comments.is_empty() and setting.remark.is_blank() and not setting.statement.has('#') {
     return
   }
 
   for comment in setting.comments { lines.push(comment) }
-  lines.push("# Removed, as no zone used it: {setting.statement.trim_start()}{setting.remark}")
+  reason = if setting.value is none { "no zone needed it" } else { "no zone used it" }
+  lines.push("# Removed, as {reason}: {setting.statement.trim_start()}{setting.remark}")
   lines.push("")
 }
 

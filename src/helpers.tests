@@ -26,7 +26,8 @@ pub fn set_access(name: Str, access: Access) {
 // about quotes, since the tests start a comment beside a value with `# <`, or use one of these.
 pub const pin_comments: List<Text> = ["# @pin", "#@pin", "# <audit> (@PINNED)"]
 
-pub data ModelLine { text: Text, value: Text, above: List<Text>, beside: Text }
+// An unset line has no value.
+pub data ModelLine { text: Text, value: Text?, above: List<Text>, beside: Text }
 
 // `loose` has the comments that belong to no setting.
 pub data ModelFile { settings: Map<Text, ModelLine> = Map(), loose: List<Text> = [] }
@@ -48,7 +49,10 @@ pub fn model_file(text: Str) -> ModelFile {
       continue
     }
 
-    if line.cut('=') is (key, some(rest)) {
+    hash = line.find_or_end('#')
+    if line[..hash].words().list() is ["unset", key] {
+      file.settings[key] = ModelLine { text: line, value: none, above, beside: line[hash..].trim() }
+    } else if line.cut('=') is (key, some(rest)) {
       end = rest.find_bytes("# <")
         else rest.find_bytes("# @")
         else rest.find_bytes("#@")
@@ -86,7 +90,10 @@ fn model_lines(files: Files, zone: Str) -> Map<Text, List<ModelLine>> {
 
 pub fn model_settings(files: Files, zone: Str) -> Map<Text, Text> {
   var settings = Map<Text, Text>()
-  for key, lines in model_lines(files, zone) { settings[key] = lines[0].value }
+  for key, lines in model_lines(files, zone) {
+    if lines[0].value is some(value) { settings[key] = value }
+  }
+
   settings
 }
 
@@ -94,20 +101,34 @@ fn ModelLine.says_all_of(self, other: ModelLine) -> Bool {
   @value == other.value and Set.of(@comments()).has_all(Set.of(other.comments()))
 }
 
-// Rules 1 and 4, as one zone sees them. These hold at every moment of a run.
+// Whether a note in or above the zone quotes this line, just below the line's comments.
+fn ModelLine.has_note(self, files: Files, zone: Str) -> Bool {
+  note = @above + ["# Removed, as no zone needed it: {@text.trim_start()}"]
+  files.any((name, text) => {
+    "{zone}/".starts_with(name.replace(".conf", "/"))
+      and model_file(text).loose.join("\n").contains(note.join("\n"))
+  })
+}
+
+// Rules 1, 4 and 12, as one zone sees them. These hold at every moment of a run.
 pub fn expect_zone_kept(before: Files, after: Files, zone: Str) {
   (was, now) = (model_lines(before, zone), model_lines(after, zone))
-  expect now.keys().sorted() == was.keys().sorted()
+  for key, lines in now { expect was.has(key) or lines[0].value is none }
+
   for key, lines in was {
-    expect now[key][0].value == lines[0].value
+    heirs = now.get(key) else []
+    expect heirs.first()?.value == lines[0].value
 
     // A pin's comments stay with it.
-    expect lines[0].is_pinned() or now[key][0].says_all_of(lines[0])
+    expect lines[0].is_pinned() or heirs.is_empty() or heirs[0].says_all_of(lines[0])
 
     // What was said about a value still applies to a zone that had copied it.
     for line in lines {
       if line.is_pinned() or line.value != lines[0].value { break }
-      expect now[key].any(heir => heir.says_all_of(line))
+      if heirs.any(heir => heir.says_all_of(line)) { continue }
+
+      // Only an unset line may go with nothing to take over from it.
+      expect line.value is none and (line.comments().is_empty() or line.has_note(after, zone))
     }
   }
 }
@@ -134,4 +155,9 @@ pub fn lines_of(files: Files, key: Str, prefix: Str = "") -> Map<Text, ModelLine
   }
 
   found
+}
+
+pub fn unset_keys(text: Str) -> List<Text> {
+  settings = model_file(text).settings
+  settings.keys().filter(key => settings[key].value is none)
 }

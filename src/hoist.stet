@@ -21,7 +21,7 @@ pub fn hoist(tree: Tree) -> Hoisting {
     var by_key = Map<Str, Lines>()
     collect_lines(tree, country, edit by_key)
     for key, lines in by_key {
-      line_count = hoist_setting(outline(tree, country, lines.keys()), lines, edit hoisting.edits)
+      line_count = hoist_setting(outline(tree, country, lines), lines, edit hoisting.edits)
       edit tally = hoisting.tallies.get_or_insert(key, Tally {})
       tally.before += lines.size
       tally.after += line_count
@@ -62,7 +62,8 @@ fn layout_of(part: Outline, lines: Lines, edit values: Map<Str, Value>) -> Layou
 
   var place = Layout { line: none }
   if lines.get(part.id) is some(setting) {
-    value = values.get_or_insert(setting.value, values.size)
+    var value: Value? = none
+    if setting.value is some(text) { value = values.get_or_insert(text, values.size) }
     place.line = Line { value, is_pinned: setting.is_pinned }
   }
 
@@ -82,7 +83,8 @@ data Suppliers {
 // line that now supplies one of its zones.
 type Handover {
   kept: Set<PlaceId> = Set(),
-  used: Set<PlaceId> = Set(),                   // the old lines that supplied a zone
+  used: Set<PlaceId> = Set(),  // the old lines that supplied a zone
+  stranded: Set<PlaceId> = Set(),  // the old unset lines of a zone that now has no line
   sources: Map<PlaceId, Set<PlaceId>> = Map(),  // for each line, its zones' old suppliers
 }
 
@@ -101,9 +103,11 @@ fn Handover.follow(edit self, part: Outline, was: Layout, now: Layout, above: Su
   for i, child in part.children { @follow(child, was.children[i], now.children[i], suppliers) }
 
   if part.children.is_empty() and not suppliers.was.is_empty() {
-    heir = suppliers.now else panic("a zone that had a value still has one")
     @used.extend(suppliers.was)
-    @sources.get_or_insert(heir, Set()).extend(suppliers.was)
+    match suppliers.now {
+      some(heir) => @sources.get_or_insert(heir, Set()).extend(suppliers.was)
+      none => @stranded.extend(suppliers.was)
+    }
   }
 }
 
@@ -122,7 +126,7 @@ fn Handover.add_edits(self, lines: Lines, edit edits: List<Edits>) {
   for id, setting in lines {
     if @kept.has(id) { continue }
     if not @sources.has(id) { edits[id].removed.add(setting.key) }
-    if not @used.has(id) { edits[id].unused.add(setting.key) }
+    if not @used.has(id) or @stranded.has(id) { edits[id].unused.add(setting.key) }
   }
 }
 

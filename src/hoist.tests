@@ -99,6 +99,50 @@ test "nor is a comment that was read as part of an unused line's value" {
   )
 }
 
+test "an unset line that isn't needed is deleted, but not its comments" {
+  note = "# why\n# Removed, as no zone needed it: unset fee #ended\n"
+  expect_hoist(
+    [("c/t/a.conf", "# why\nunset fee #ended\n"), ("c/t/b.conf", "unset fee\n")],
+    [("c/t/a.conf", note), ("c/t/b.conf", "")],
+  )
+}
+
+test "an unset line's comments stay for one zone, and also follow another" {
+  expect_hoist(
+    [
+      ("c.conf", "unset fee # banned\n"),
+      ("c/other.conf", ""),
+      ("c/t/a.conf", "unset fee\n"),
+      ("c/t/b.conf", "fee = 3\n"),
+      ("c/t/c.conf", "fee = 3\n"),
+      ("c/t/d.conf", "fee = 3\n"),
+    ],
+    [
+      ("c.conf", "# Removed, as no zone needed it: unset fee # banned\n"),
+      ("c/t.conf", "fee = 3\n"),
+      ("c/t/a.conf", "unset fee # banned\n"),
+      ("c/t/b.conf", ""),
+      ("c/t/c.conf", ""),
+      ("c/t/d.conf", ""),
+    ],
+  )
+}
+
+test "an unset line isn't the empty value" {
+  expect_hoist([("c.conf", "fee = # @pin"), ("c/t.conf", "unset fee")], [])
+}
+
+test "a country's line stays if more cities rely on it than there are zones that unset it" {
+  var files = files_of([("c.conf", "fee = 3")])
+  for n in 0..10 {
+    files["c/t/{n}.conf"] = "unset fee"
+    files["c/a{n}.conf"] = ""
+    files["c/b{n}.conf"] = ""
+  }
+
+  expect hoist(tree.parse(files)).edits.all(changes => changes.is_empty())
+}
+
 test "a city with no zones keeps its settings, set or unset" {
   expect_hoist([("c/new.conf", "tip = 1"), ("c/t.conf", "fee = 3"), ("c/u.conf", "fee = 3")], [])
 }
@@ -135,8 +179,10 @@ fn sparse_country(edit rng: random.Rng) -> tree.Files {
   }
 
   var files: tree.Files = Map()
+  unset_percent = [0, 0, 30, 90][rng.below(4)]
   for (place, percent) in chances {
-    line = "fee = {max(rng.below(6), 3)} # {place}"
+    var line = "fee = {max(rng.below(6), 3)} # {place}"
+    if place != "c" and rng.below(100) < unset_percent { line = "unset fee # {place}" }
     files["{place}.conf"] = if rng.below(100) < percent { line } else { "" }
   }
 
@@ -145,7 +191,7 @@ fn sparse_country(edit rng: random.Rng) -> tree.Files {
 
 test "the places that an outline leaves out make no difference to any edit" (seed: u64) {
   var rng = random.new(seed)
-  for _ in 0..50 {
+  for _ in 0..100 {
     files = sparse_country(edit rng)
     parsed = tree.parse(files)
     country = parsed.countries[0]

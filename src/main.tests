@@ -402,3 +402,33 @@ test "a disk error isn't taken to mean that a file may not be given away" with s
     expect access_of("us/nyc.conf") is none
   })
 }
+
+fn expect_report(arguments: Str, expected: Str) {
+  expect run_command(arguments) == CommandResult { stdout: "{expected}\n" }
+}
+
+test "a value rises above an unset line that's there, and a needless one goes" with scenarios {
+  pier = "unset fee  # was fee = 2\nunset = yes\n"
+  files = files_of([
+    ("us/nyc/jfk.conf", "fee = 5\nunset toll  # ended\n"),
+    ("us/nyc/lga.conf", "fee = 5\nunset tip  # @pin\n"),
+    ("us/nyc/soho.conf", "fee = 5\n"),
+    ("us/nyc/pier.conf", pier),
+  ])
+
+  with_sample(Sample { files }, () => {
+    expected = """
+      Setting  Before  After  Saved
+      fee           4      2      2
+      toll          1      0      1
+
+      Saved 3 of 7 setting lines, changing 4 files.
+      """
+
+    expect_report("rides --write", expected)
+    expect read_file("rides/us/nyc/pier.conf") == pier
+    expect read_file("rides/us/nyc/lga.conf") == "unset tip  # @pin\n"
+    expect read_file("rides/us/nyc/jfk.conf")
+      == "# Removed, as no zone needed it: unset toll  # ended\n"
+  })
+}

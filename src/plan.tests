@@ -1,6 +1,6 @@
 // Holds the text that would be written for generated trees against each rule.
 import random
-import ./helpers { expect_zone_kept, lines_of, model_file, pinned_lines }
+import ./helpers { expect_zone_kept, lines_of, model_file, pinned_lines, unset_keys }
 import ./samples { Sample, countries, generate, keys }
 import ./tree { Files }
 
@@ -42,6 +42,17 @@ test "no zone's settings or their comments change at any write, in any order tha
 test "pinned lines stay as they were written, and no others appear" {
   for_each_sample(sample => {
     expect pinned_lines(hoisted(sample.files)) == pinned_lines(sample.files)
+  })
+}
+
+test "no write gives a file a new unset line" {
+  for_each_sample(sample => {
+    for wave in waves_for(sample.files) {
+      for write in wave {
+        had = unset_keys(sample.files.get(write.file) else "")
+        expect unset_keys(write.text).all(key => had.has(key))
+      }
+    }
   })
 }
 

@@ -57,13 +57,16 @@ fn comment(unique: Str, edit rng: random.Rng) -> Text {
   }
 }
 
-fn setting(key: Str, value: Str, place: Str, edit rng: random.Rng) -> ModelLine {
+fn setting(key: Str, value: Text?, place: Str, edit rng: random.Rng) -> ModelLine {
   var above = List<Text>()
   while rng.below(3) == 0 {
     above.push(spaces(edit rng) + comment("{place} {key} {above.size}", edit rng))
   }
 
-  var text = [spaces(edit rng), key, spaces(edit rng), "=", spaces(edit rng), value].join("")
+  var text = spaces(edit rng) + match value {
+    some(given) => [key, spaces(edit rng), "=", spaces(edit rng), given].join("")
+    none => "unset{pick([" ", " ", "\t", " \t "], edit rng)}{key}"
+  }
 
   // With anything after it, a lone # would start the comment.
   beside: Text = if value != "#" and rng.below(3) == 0 {
@@ -76,7 +79,7 @@ fn setting(key: Str, value: Str, place: Str, edit rng: random.Rng) -> ModelLine 
   ModelLine { text: text + spaces(edit rng), value, above, beside }
 }
 
-fn add_file(edit sample: Sample, place: Str, choices: [Text], edit rng: random.Rng) {
+fn add_file(edit sample: Sample, place: Str, choices: [Text?], edit rng: random.Rng) {
   var meant = ModelFile {}, lines = List<Text>(), order = copy keys
   rng.shuffle(edit order)
   for key in order {
@@ -87,7 +90,7 @@ fn add_file(edit sample: Sample, place: Str, choices: [Text], edit rng: random.R
     }
 
     if rng.below(3) == 0 { continue }
-    line = setting(key, pick(choices, edit rng), place, edit rng)
+    line = setting(key, choices[rng.below(choices.size)], place, edit rng)
     lines += line.above + [line.text]
     meant.settings[key] = line
     while rng.below(4) == 0 { lines.push(spaces(edit rng)) }
@@ -118,20 +121,24 @@ fn file_text(lines: [Text], edit rng: random.Rng) -> Text {
   text
 }
 
-fn add_place(edit sample: Sample, name: Str, choices: [Text], edit rng: random.Rng) {
+fn add_place(edit sample: Sample, name: Str, choices: [Text?], edit rng: random.Rng) {
   child_count = if name.count("/") == 2 { 0 } else { rng.below(6) }
   if child_count == 0 { sample.zones.push(name) }
   if child_count == 0 or rng.below(4) > 0 { add_file(edit sample, name, choices, edit rng) }
 
   // A place's children tend to agree with each other, though not always with the places above.
-  below = choices[..3] + List.filled(4, pick(choices, edit rng))
+  below = choices[..3] + List.filled(4, choices[rng.below(choices.size)])
   for i in 0..child_count { add_place(edit sample, "{name}/{i}", below, edit rng) }
 }
 
 pub fn generate(seed: u64) -> Sample {
   var sample = Sample {}, rng = random.new(seed)
   first = rng.below(values.size)
-  choices = [0, 1, 2].map(offset => copy values[(first + offset) % values.size])
+  var choices = List<Text?>()
+  for offset in 0..3 { choices.push(values[(first + offset) % values.size]) }
+
+  // Half of the trees have unset lines.
+  if rng.below(2) == 0 { choices[2] = none }
   for country in countries { add_place(edit sample, country, choices, edit rng) }
   sample
 }

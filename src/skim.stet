@@ -12,12 +12,8 @@ pub fn skim(text: Str) -> Skimmed {
   for line in text.trim_prefix("\u{feff}").lines() {
     if is_comment(line) {
       above.push(line)
-    } else if line.find('=') is some(equals) {
-      skimmed.entries.push(Entry {
-        key: line[..equals].trim(),
-        line,
-        above: replace(edit above, []),
-      })
+    } else if key_of(line) is some(key) {
+      skimmed.entries.push(Entry { key, line, above: replace(edit above, []) })
     } else {
       skimmed.loose.append(replace(edit above, []))
     }
@@ -27,10 +23,21 @@ pub fn skim(text: Str) -> Skimmed {
   skimmed
 }
 
+const key_endings = ascii_set("=#")
+
+// A setting's key runs to its =, and an unset line's to its comment or its end.
+fn key_end(line: Str) -> Int { line.find_in(key_endings) else line.size }
+
+fn key_of(line: Str) -> Str? {
+  end = key_end(line)
+  start = line[..end].trim()
+  if line.get(end) == '=' { start } else { start.strip_prefix("unset")?.trim() }
+}
+
 pub fn is_comment(line: Str) -> Bool { line.trim_start().starts_with("#") }
 
-// The value and any comment beside it.
-pub fn Entry.after_equals(self) -> Str { (@line.cut('=').1 else "").trim() }
+// Any value, and any comment beside it.
+pub fn Entry.after_key(self) -> Str { @line[key_end(@line)..].trim_prefix("=").trim() }
 
 // Even a # that's read as part of the value may have been meant to start a comment.
 pub fn Entry.looks_commented(self) -> Bool { not @above.is_empty() or @line.has('#') }
@@ -38,7 +45,7 @@ pub fn Entry.looks_commented(self) -> Bool { not @above.is_empty() or @line.has(
 // This doesn't ask where the comment starts. A pin after any # counts, except in a quoted value.
 pub fn Entry.looks_pinned(self) -> Bool {
   if @above.any(says_pin) { return true }
-  without_quoted_value(@after_equals()).cut('#').1 is some(comment) and says_pin(comment)
+  without_quoted_value(@after_key()).cut('#').1 is some(comment) and says_pin(comment)
 }
 
 fn without_quoted_value(text: Str) -> Str {

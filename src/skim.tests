@@ -39,3 +39,19 @@ test "every short line is refused for its pin, or else both readers agree on whe
     }
   }
 }
+
+test "both readers agree on every short line that starts with unset and isn't refused" {
+  parts = [" ", "\t", "\u{c}", "#", "=", `"`, "a", "@pin"]
+  for length in 0..=6 {
+    for code in 0..parts.size.pow(length) {
+      var line = "unset"
+      for i in 0..length { line += parts[code / parts.size.pow(i) % parts.size] }
+
+      parsed = document.parse(line) catch _ { continue }
+      expect parsed.items is [:setting(setting)]
+        and skim(line).entries is [entry]
+        and setting.key == entry.key
+        and setting.is_pinned == entry.looks_pinned()
+    }
+  }
+}

@@ -5,7 +5,7 @@ import ./skim { skim }
 // What one file states. Each part is by key, and `comments` has the lines that look commented.
 pub data Stated {
   place: Str,
-  values: Map<Str, Str> = Map(),
+  values: Map<Str, Str?> = Map(),  // none for an unset line
   comments: Map<Str, Set<Str>> = Map(),
   pinned: Set<Str> = Set(),
 }
@@ -31,7 +31,7 @@ pub fn Snapshot.put(edit self, place: Str, text: Str) -> List<Text> {
     var comments = Set<Str>()
     for comment in entry.above { comments.add(comment.trim()) }
 
-    beside = entry.after_equals().trim_prefix(stated.values[entry.key]).trim()
+    beside = entry.after_key().trim_prefix(stated.values[entry.key] else "").trim()
     if not beside.is_empty() { comments.add(beside) }
     stated.comments[entry.key] = comments
     if entry.looks_pinned() { stated.pinned.add(entry.key) }
@@ -45,9 +45,8 @@ pub fn Snapshot.put(edit self, place: Str, text: Str) -> List<Text> {
 fn differing_keys(was: Stated, now: Stated) -> List<Text> {
   var keys = List<Text>()
   for key, value in was.values {
-    if now.values.get(key) != value or now.comments.get(key) != was.comments.get(key) {
-      keys.push(key)
-    }
+    is_kept = now.values.get(key) is some(kept) and kept == value
+    if not is_kept or now.comments.get(key) != was.comments.get(key) { keys.push(key) }
   }
 
   for key, _ in now.values {
