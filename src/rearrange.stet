@@ -29,7 +29,8 @@ spec fn adds_no_unset(was: Layout, now: Layout) -> Bool {
     and every i in 0..was.children.size { adds_no_unset(was.children[i], now.children[i]) }
 }
 
-pub fn rearranged(country: Layout) -> Layout {
+// `may_unset` allows new unset lines.
+pub fn rearranged(country: Layout, may_unset: Bool = false) -> Layout {
   // Every zone keeps its value, and one that had none still has none.
   claim same_zones(country, none, result, none)
 
@@ -39,10 +40,29 @@ pub fn rearranged(country: Layout) -> Layout {
   // Nothing changes unless that saves a line.
   claim result == country or lines_in(result) < lines_in(country)
 
-  // No place gains an unset line.
+  // New unset lines have to be asked for, and to save a line that can't be saved without asking.
+  claim may_unset or (adds_no_unset(country, result) and result == without_new_unsets(country))
+  claim adds_no_unset(country, result) or lines_in(result) < lines_in(without_new_unsets(country))
+
+  // The country itself never gains one.
+  claim has_unset_line(country) or not has_unset_line(result)
+
+  usual = without_new_unsets(country)
+  if not may_unset { return usual }
+
+  proposed = laid_out(country, none, none, true)
+  if proposed.line_count() < usual.line_count() { proposed } else { usual }
+}
+
+// How many lines `rearranged` would leave if it might add unset lines.
+pub fn fewest_lines(country: Layout) -> Int { laid_out(country, none, none, true).line_count() }
+
+fn without_new_unsets(country: Layout) -> Layout {
+  claim same_zones(country, none, result, none) and keeps_pins(country, result)
+  claim result == country or lines_in(result) < lines_in(country)
   claim adds_no_unset(country, result)
 
-  proposed = laid_out(country, none, none)
+  proposed = laid_out(country, none, none, false)
   if proposed.line_count() < country.line_count() { return proposed }
 
   proof unchanged_keeps_rules(country, none)
@@ -50,31 +70,37 @@ pub fn rearranged(country: Layout) -> Layout {
 }
 
 // Lays out a place that used to inherit `was_inherited`, and will now inherit `inherited`.
-fn laid_out(place: Layout, was_inherited: Value?, inherited: Value?) -> Layout {
-  // A value may only come down toward an unset zone if there's an unset line to stop it.
-  proved require inherited is none or was_inherited is not none or covers_every_zone(place)
+fn laid_out(place: Layout, was_inherited: Value?, inherited: Value?, may_unset: Bool) -> Layout {
+  // A value may only come down toward an unset zone if an unset line can stop it.
+  proved require may_unset
+    or inherited is none
+    or was_inherited is not none
+    or covers_every_zone(place)
   claim same_zones(place, was_inherited, result, inherited)
   claim keeps_pins(place, result)
-  claim adds_no_unset(place, result)
+  claim may_unset or adds_no_unset(place, result)
+  claim inherited is not none or has_unset_line(place) or not has_unset_line(result)
 
-  line = new_line(place, was_inherited, inherited)
+  line = new_line(place, was_inherited, inherited, may_unset)
   was_here = effective(place.line, was_inherited)
   here = effective(line, inherited)
   var children = List<Layout>()
-  for child in place.children { children.push(laid_out(child, was_here, here)) }
+  for child in place.children { children.push(laid_out(child, was_here, here, may_unset)) }
 
   Layout { line, children }
 }
 
-fn new_line(place: Layout, was_inherited: Value?, inherited: Value?) -> Line? {
+fn new_line(place: Layout, was_inherited: Value?, inherited: Value?, may_unset: Bool) -> Line? {
   if place.is_pinned() { return place.line }
 
-  // A zone has no choice of value, and nor has a place that a zone relies on to stay unset.
+  // A zone has no choice of value. Nor has a place that a zone relies on to stay unset, unless a
+  // new unset line can take over.
   var value = effective(place.line, was_inherited)
-  is_forced = place.children.is_empty() or (value is none and place.reaches_zone())
+  is_forced =
+    place.children.is_empty() or (not may_unset and value is none and place.reaches_zone())
   if not is_forced {
-    value = (try choice.best_line(place, was_inherited, inherited)).value
-    if value is none and not place.states(none) { return none }
+    value = (try choice.best_line(place, was_inherited, inherited, may_unset)).value
+    if not may_unset and value is none and not place.states(none) { return none }
   }
 
   if inherited == value { none } else { Line { value } }

@@ -20,9 +20,22 @@ test "a parent changes its value, and the zone that relied on it gets an overrid
     == place(1, [place(none), place(none), place(2)])
 }
 
-test "nothing is lifted above an unset zone" {
+test "a value is lifted above an unset zone only if new unset lines are allowed" {
   city = place(none, [place(1), place(1), place(1), place(none)])
   expect rearranged(city) == city
+  expect rearranged(city, true) == place(1, [place(none), place(none), place(none), unset()])
+}
+
+test "a new unset line has to save a line of its own" {
+  city = place(2, [place(1), place(1), place(none, [unset(), unset()])])
+  expect rearranged(city, true) == rearranged(city)
+}
+
+test "a new unset line goes no higher than it pays to" {
+  (set, lifted) = (List.filled(4, place(1)), List.filled(4, place(none)))
+  two_zones = List.filled(2, place(none))
+  country = place(none, set + [place(none, [place(none)]), place(none, two_zones)])
+  expect rearranged(country, true) == place(1, lifted + [place(none, [unset()]), unset(two_zones)])
 }
 
 test "a value is lifted above an unset line that's already there" {
@@ -64,6 +77,7 @@ const shapes: List<List<Int>> = [
   [0, 0, 1, 1, 1, 2],
   [0, 0, 0, 1, 1, 1],
   [0, 1, 1, 1, 1, 1],
+  [0, 0, 0, 0, 1, 1],
 ]
 
 fn build(parents: [Int], cells: [Cell], id: Int) -> Layout {
@@ -109,15 +123,14 @@ fn fair_layouts(parents: [Int], cells: [Cell], given: [Int]) -> List<List<Int>> 
   layouts
 }
 
-// The fewest lines that will do, and the fewest of those that are new.
-fn search(parents: [Int], cells: [Cell]) -> (Int, Int) {
+// The lines, the new unset lines and the new lines of each layout that will do.
+fn search(parents: [Int], cells: [Cell]) -> List<(Int, Int, Int)> {
   given: List<Int> = cells.map(cell => match cell {
     :empty => 0
     :stated(n) | :pin(n) => Int(n)
   })
 
-  var best = (given.count(value => value != 0), 0)
-  for values in fair_layouts(parents, cells, given) {
+  fair_layouts(parents, cells, given).map(values => {
     var lines = 0, new_unsets = 0, new_lines = 0
     for i, value in values {
       if value != 0 { lines += 1 }
@@ -125,22 +138,28 @@ fn search(parents: [Int], cells: [Cell]) -> (Int, Int) {
       if value != 0 and value != given[i] { new_lines += 1 }
     }
 
-    if new_unsets == 0 and (lines, new_lines) < best { best = (lines, new_lines) }
-  }
-
-  best
+    (lines, new_unsets, new_lines)
+  })
 }
 
-fn count_new_lines(was: Layout, now: Layout) -> Int {
-  var count = if now.line is not none and now.line != was.line { 1 } else { 0 }
-  for i, child in was.children { count += count_new_lines(child, now.children[i]) }
-  count
+fn lines_added(was: Layout, now: Layout) -> List<Line> {
+  var added = List<Line>()
+  if now.line is some(line) and now.line != was.line { added.push(line) }
+  for i, child in was.children { added += lines_added(child, now.children[i]) }
+  added
+}
+
+fn counts(was: Layout, now: Layout) -> (Int, Int, Int) {
+  added = lines_added(was, now)
+  (now.line_count(), added.count(line => line.value is none), added.size)
 }
 
 fn expect_best(parents: [Int], cells: [Cell]) {
   was = build(parents, cells, 0)
-  now = rearranged(was)
-  expect (now.line_count(), count_new_lines(was, now)) == search(parents, cells)
+  found = search(parents, cells)
+  expect counts(was, rearranged(was)) == found.filter(((_, new_unsets, _)) => new_unsets == 0).min()
+  expect counts(was, rearranged(was, true)) == found.min()
+  expect fewest_lines(was) == found.min()?.0
 }
 
 test "no layout has fewer lines, or as few with a smaller change" (cells: [Cell; 7]) {
