@@ -2,7 +2,7 @@
 // and so covers the code between the proved rearrangement and the disk.
 import ./hoist { Tally }
 import ./plan { Wave, Write }
-import ./skim { Entry, is_comment, skim }
+import ./skim { Entry, is_comment, skim, unset_keys }
 import ./snapshot { Lineage, Snapshot }
 import ./tree { Files, extension }
 
@@ -18,13 +18,19 @@ pub type Harm =
   | zone_changed(Text)
   | pin_changed(Text)
   | comment_lost(Text)
+  | unset_added(Text)
   | unreadable(Text)
   | mixed_levels(Text)
   | no_saving(country: Text, key: Text)
   | miscounted
 
-// `tallies` is what the rearrangement says that it saved.
-pub fn audit(files: Files, take waves: List<Wave>, take tallies: Map<Text, Tally>) -> Audited {
+// `tallies` is what the rearrangement says that it saved. `may_unset` allows new unset lines.
+pub fn audit(
+  files: Files,
+  take waves: List<Wave>,
+  take tallies: Map<Text, Tally>,
+  may_unset: Bool = false,
+) -> Audited {
   // What's handed on to be saved is what passed the checks.
   claim if succeeds {
     result.waves == old waves
@@ -36,7 +42,10 @@ pub fn audit(files: Files, take waves: List<Wave>, take tallies: Map<Text, Tally
     last count_lines returned counted and counted == result.tallies
   }
 
+  claim if succeeds and not may_unset { check_no_new_unsets(files, result.waves) returned _ }
+
   check_waves(files, waves)
+  if not may_unset { check_no_new_unsets(files, waves) }
 
   var changed: Files = Map()
   for wave in waves { plan.apply(wave, edit changed) }
@@ -45,6 +54,20 @@ pub fn audit(files: Files, take waves: List<Wave>, take tallies: Map<Text, Tally
   if count_lines(files, changed) != tallies { fail Harm.miscounted }
 
   Audited { waves, changed, tallies }
+}
+
+fn check_no_new_unsets(files: Files, waves: [Wave]) {
+  for wave in waves {
+    for write in wave {
+      if not newly_unset_keys(files, write.file, write.text).is_empty() {
+        fail Harm.unset_added(write.file)
+      }
+    }
+  }
+}
+
+fn newly_unset_keys(files: Files, file: Str, text: Str) -> Set<Str> {
+  unset_keys(text).difference(unset_keys(files.get(file) else ""))
 }
 
 // If any of a setting's lines or comments differ, its country has to be left with fewer lines.

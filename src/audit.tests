@@ -161,9 +161,18 @@ test "they still have to follow a zone that has a line" {
   expect audit(files, [[note]], tallies) fails Harm.comment_lost("c.conf")
 }
 
+test "a new unset line has to be asked for, even if it would only be there for a moment" {
+  lift = write("c/t.conf", "fee = 3")
+  for_a_moment = write("c/t.conf", "fee = 3\nunset tip # was tip = 1")
+  deletions: Wave = [write("c/t/a.conf", "tip = 1"), write("c/t/d.conf", "")]
+  expect audit_sample([[for_a_moment], [lift], deletions]) fails Harm.unset_added("c/t.conf")
+}
+
 fn audit_own_plan(files: Files) {
-  (waves, tallies) = plan.for_files(files)
-  _ = audit(files, waves, tallies)
+  for may_unset in [false, true] {
+    (waves, tallies) = plan.for_files(files, may_unset)
+    _ = audit(files, waves, tallies, may_unset)
+  }
 }
 
 test "a line that no zone used may take over from its copy, and gain the copy's comment" {
@@ -196,7 +205,7 @@ fn damage(edit waves: List<Wave>, edit rng: random.Rng) {
 
 test "a damaged plan is refused, unless the model finds that it harms no zone" (seed: u64) {
   sample = samples.generate(seed)
-  planned = plan.for_files(sample.files).0
+  planned = plan.for_files(sample.files, each(false, true)).0
   if planned.is_empty() { return }
 
   var rng = random.new(seed)

@@ -4,11 +4,14 @@ import ./document { Document, Setting, byte_order_mark, is_comment }
 // Each part is by key.
 pub data Edits {
   stated: Map<Str, Setting> = Map(),  // lines to add, or to put in place of the file's own
+  bare_unsets: Set<Str> = Set(),      // unset lines to add, which take over from no line
   removed: Set<Str> = Set(),
   unused: Set<Str> = Set(),  // removed or replaced lines whose comments have to stay in the file
 }
 
-pub fn Edits.is_empty(self) -> Bool { @stated.is_empty() and @removed.is_empty() }
+pub fn Edits.is_empty(self) -> Bool {
+  @stated.is_empty() and @bare_unsets.is_empty() and @removed.is_empty()
+}
 
 pub fn Edits.apply(self, original: Document) -> Text {
   var lines = List<Text>(), written = Set<Str>(), follows_removal = false
@@ -39,14 +42,11 @@ pub fn Edits.apply(self, original: Document) -> Text {
   while follows_removal and not lines.is_empty() and ends_with_gap(lines) { _ = lines.pop() }
 
   for key, setting in @stated {
-    if written.has(key) { continue }
+    if not written.has(key) { add_at_end(edit lines, setting) }
+  }
 
-    // Without a gap, a comment that ends the file would become this setting's.
-    if not ends_with_gap(lines) {
-      if is_comment(lines[lines.size - 1]) or not setting.comments.is_empty() { lines.push("") }
-    }
-
-    add_setting(edit lines, setting)
+  for key in @bare_unsets {
+    add_at_end(edit lines, Setting { key, value: none, statement: "unset {key}" })
   }
 
   var text: Text = if original.has_byte_order_mark { byte_order_mark } else { "" }
@@ -55,6 +55,15 @@ pub fn Edits.apply(self, original: Document) -> Text {
 }
 
 fn ends_with_gap(lines: [Text]) -> Bool { lines.last()?.is_blank() else true }
+
+fn add_at_end(edit lines: List<Text>, setting: Setting) {
+  // Without a gap, a comment that ends the file would become this setting's.
+  if not ends_with_gap(lines) {
+    if is_comment(lines[lines.size - 1]) or not setting.comments.is_empty() { lines.push("") }
+  }
+
+  add_setting(edit lines, setting)
+}
 
 fn add_setting(edit lines: List<Text>, setting: Setting) {
   for comment in setting.comments { lines.push(comment) }

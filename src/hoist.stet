@@ -15,13 +15,15 @@ pub data Hoisting { edits: List<Edits>, tallies: Map<Text, Tally> = Map() }
 // The lines that state one setting in one country.
 type Lines = Map<PlaceId, Setting>
 
-pub fn hoist(tree: Tree) -> Hoisting {
+// `may_unset` allows new unset lines.
+pub fn hoist(tree: Tree, may_unset: Bool = false) -> Hoisting {
   var hoisting = Hoisting { edits: List.filled(tree.places.size, Edits {}) }
   for country in tree.countries {
     var by_key = Map<Str, Lines>()
     collect_lines(tree, country, edit by_key)
     for key, lines in by_key {
-      line_count = hoist_setting(outline(tree, country, lines), lines, edit hoisting.edits)
+      line_count =
+        hoist_setting(key, outline(tree, country, lines), lines, may_unset, edit hoisting.edits)
       edit tally = hoisting.tallies.get_or_insert(key, Tally {})
       tally.before += lines.size
       tally.after += line_count
@@ -42,16 +44,22 @@ fn collect_lines(tree: Tree, id: PlaceId, edit by_key: Map<Str, Lines>) {
 }
 
 // Returns the number of lines that the setting ends up with.
-fn hoist_setting(country: Outline, lines: Lines, edit edits: List<Edits>) -> Int {
-  from lines
+fn hoist_setting(
+  key: Str,
+  country: Outline,
+  lines: Lines,
+  may_unset: Bool,
+  edit edits: List<Edits>,
+) -> Int {
+  from key, lines
 
   var values = Map<Str, Value>()
   was = layout_of(country, lines, edit values)
-  now = rearranged(was)
+  now = rearranged(was, may_unset)
   if now != was {
     var handover = Handover {}
     handover.follow(country, was, now, Suppliers {})
-    handover.add_edits(lines, edit edits)
+    handover.add_edits(key, lines, edit edits)
   }
 
   now.line_count()
@@ -102,7 +110,7 @@ fn Handover.follow(edit self, part: Outline, was: Layout, now: Layout, above: Su
 
   for i, child in part.children { @follow(child, was.children[i], now.children[i], suppliers) }
 
-  if part.children.is_empty() and not suppliers.was.is_empty() {
+  if part.children.is_empty() {
     @used.extend(suppliers.was)
     match suppliers.now {
       some(heir) => @sources.get_or_insert(heir, Set()).extend(suppliers.was)
@@ -111,10 +119,15 @@ fn Handover.follow(edit self, part: Outline, was: Layout, now: Layout, above: Su
   }
 }
 
-fn Handover.add_edits(self, lines: Lines, edit edits: List<Edits>) {
-  from lines
+fn Handover.add_edits(self, key: Str, lines: Lines, edit edits: List<Edits>) {
+  from key, lines
 
   for id, sources in @sources {
+    if sources.is_empty() {
+      edits[id].bare_unsets.add(key)
+      continue
+    }
+
     heir = if @kept.has(id) { lines[id] } else { without_comments(lines[sources.keys()[0]]) }
 
     // A pinned line's comments aren't copied, since they'd pin the copy.

@@ -191,16 +191,17 @@ fn sparse_country(edit rng: random.Rng) -> tree.Files {
 
 test "the places that an outline leaves out make no difference to any edit" (seed: u64) {
   var rng = random.new(seed)
+  may_unset = each(false, true)
   for _ in 0..100 {
     files = sparse_country(edit rng)
     parsed = tree.parse(files)
     country = parsed.countries[0]
     var by_key = Map<Str, Lines>(), expected = List.filled(parsed.places.size, Edits {})
     collect_lines(parsed, country, edit by_key)
-    for _, lines in by_key {
-      _ = hoist_setting(whole_outline(parsed, country), lines, edit expected)
+    for key, lines in by_key {
+      _ = hoist_setting(key, whole_outline(parsed, country), lines, may_unset, edit expected)
     }
 
-    expect hoist(parsed).edits == expected
+    expect hoist(parsed, may_unset).edits == expected
   }
 }

@@ -1,4 +1,4 @@
-// hoist FOLDER [--write] [--diff]
+// hoist FOLDER [--write] [--diff] [--unset]
 import cli
 import io
 import system
@@ -10,11 +10,12 @@ import ./tree { BadFile }
 
 // Moves settings that zones repeat up into their city's or country's file, and reports the lines
 // saved. FOLDER holds COUNTRY.conf, COUNTRY/CITY.conf and COUNTRY/CITY/ZONE.conf, made of
-// `key = value` lines. A line with @pin in its comment stays where it is.
+// `key = value` and `unset key` lines. A line with @pin in its comment stays where it is.
 data Options {
   folder: cli.File,
   write: Bool,  // change the files, which are otherwise only read
   diff: Bool,   // print the changes as a unified diff, before the report
+  unset: Bool,  // add `unset key` lines where that saves lines. The service must understand them
 }
 
 Options is cli.Cli { folder as "FOLDER" }
@@ -28,9 +29,13 @@ fn run(options: Options) {
   claim never uses files except [files.read, io.Folder.open_to_edit, io.Folder.lock, disk.save]
 
   // The plan is audited against the files that were read.
-  claim before audit.audit(given, _, _) {
+  claim before audit.audit(given, _, _, _) {
     last disk.load returned loaded and identical(given, loaded)
   }
+
+  // New unset lines are only planned, and only pass the audit, with --unset.
+  claim before plan.for_files(_, may_unset) { may_unset == options.unset }
+  claim before audit.audit(_, _, _, may_unset) { may_unset == options.unset }
 
   // The report has the audit's counts, and only says "Saved" once they were.
   claim before report.savings(reported, _, _) {
@@ -45,8 +50,8 @@ fn run(options: Options) {
   files = disk.load(folder)
   if files.is_empty() { fail Failure.no_files(folder.name) }
 
-  (waves, tallies) = plan.for_files(files)
-  audited = audit.audit(files, waves, tallies)
+  (waves, tallies) = plan.for_files(files, options.unset)
+  audited = audit.audit(files, waves, tallies, options.unset)
   if options.write {
     disk.save(folder, audited, files) catch io.Error(e) { fail Failure.not_saved(e) }
   }

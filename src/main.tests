@@ -1,7 +1,9 @@
 // These tests run the real main on a simulated machine.
 import sim
 import server/scenarios { CommandResult, check_concurrent, read_file, run_command, write_file }
-import ./helpers { Access, expect_zone_kept, files_of, lines_of, model_settings, pinned_lines }
+import ./helpers {
+  Access, expect_zone_kept, files_of, lines_of, model_settings, pinned_lines, unset_keys,
+}
 import ./samples { Sample }
 import ./tree { Files }
 
@@ -430,5 +432,46 @@ test "a value rises above an unset line that's there, and a needless one goes" w
     expect read_file("rides/us/nyc/lga.conf") == "unset tip  # @pin\n"
     expect read_file("rides/us/nyc/jfk.conf")
       == "# Removed, as no zone needed it: unset toll  # ended\n"
+  })
+}
+
+test "a key that's both set and unset in a file stops the run" with scenarios {
+  with_tool(() => {
+    write_file("rides/c/t/jfk.conf", "unset fee\nunit = mi\nfee = 5\n")
+    message = "c/t/jfk.conf:3: this key is already set in this file"
+    expect_refusal("rides --unset --write", 1, message)
+  })
+}
+
+test "a kill, a power cut or a bad disk gives no unset zone a value" with scenarios {
+  set_time_limit(120s)
+
+  // With the option, the fee rises to the country, once s.conf is created and x.conf is changed.
+  // Without it, the fee only rises to city t, and no file may gain one.
+  files = files_of([
+    ("c/s/a.conf", ""),
+    ("c/s/b.conf", "unset fee # <ended>\n"),
+    ("c/t/a.conf", "fee = 5\n"),
+    ("c/t/b.conf", "fee = 5\n"),
+    ("c/t/c.conf", "fee = 5\n"),
+    ("c/t/d.conf", "unset fee\n"),
+    ("c/u.conf", "fee = 5\n"),
+    ("c/v.conf", "fee = 5\n"),
+    ("c/w.conf", "fee = 5\n"),
+    ("c/x.conf", ""),
+  ])
+
+  sample = Sample { files, zones: files.keys().map(name => name.replace(".conf", "")) }
+  (option, line_count) = each(("", 5), (" --unset", 4))
+  with_sample(sample, () => {
+    _ = simulate(() => run_command("rides --write{option}"))
+    expect_sample_kept(sample)
+    for name, text in read_back(sample) {
+      expect option != "" or unset_keys(text).size <= unset_keys(files.get(name) else "").size
+    }
+
+    expect run_command("rides --write{option}").exit_code == 0
+    expect_sample_kept(sample)
+    expect lines_of(read_back(sample), "fee").size == line_count
   })
 }

@@ -1,8 +1,8 @@
 // Puts the writes in an order that's safe to stop at any point, so no journal is needed.
 //
 // Lines are first added, from the zones upward, and only then removed, from the countries
-// downward. So an override is in place before the value above it changes, and a line goes only
-// once the one that replaces it is in effect.
+// downward. So an override or an unset line is in place before the value above it changes, and a
+// line goes only once the one that replaces it is in effect.
 import ./edits { Edits }
 import ./hoist { Tally }
 import ./tree { Level, Tree }
@@ -26,9 +26,9 @@ const order: List<(Phase, Level)> = [
 
 // Returns the writes, and the lines that they save. The parsed tree is large, so it's dropped here
 // and not kept through the audit.
-pub fn for_files(files: tree.Files) -> (List<Wave>, Map<Text, Tally>) {
+pub fn for_files(files: tree.Files, may_unset: Bool = false) -> (List<Wave>, Map<Text, Tally>) {
   parsed = tree.parse(files)
-  hoisting = hoist.hoist(parsed)
+  hoisting = hoist.hoist(parsed, may_unset)
   (waves(files, parsed, hoisting.edits), hoisting.tallies)
 }
 

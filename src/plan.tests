@@ -7,14 +7,15 @@ import ./tree { Files }
 const seed_count = 1000
 
 fn for_each_sample<E>(check: fn(Sample) fails E) {
-  for seed in 0..seed_count { check(generate(u64(seed))) }
+  may_unset = each(false, true)
+  for seed in 0..seed_count { check(generate(u64(seed), may_unset)) }
 }
 
-fn waves_for(files: Files) -> List<Wave> { for_files(files).0 }
+fn waves_for(sample: Sample) -> List<Wave> { for_files(sample.files, sample.may_unset).0 }
 
-fn hoisted(files: Files) -> Files {
-  var after = copy files
-  for wave in waves_for(files) { apply(wave, edit after) }
+fn hoisted(sample: Sample) -> Files {
+  var after = copy sample.files
+  for wave in waves_for(sample) { apply(wave, edit after) }
   after
 }
 
@@ -28,7 +29,7 @@ test "no zone's settings or their comments change at any write, in any order tha
   set_time_limit(120s)
   var rng = random.new(1)
   for_each_sample(sample => {
-    var files = copy sample.files, planned = waves_for(sample.files)
+    var files = copy sample.files, planned = waves_for(sample)
     for edit wave in planned {
       rng.shuffle(edit wave)
       for write in wave {
@@ -41,13 +42,14 @@ test "no zone's settings or their comments change at any write, in any order tha
 
 test "pinned lines stay as they were written, and no others appear" {
   for_each_sample(sample => {
-    expect pinned_lines(hoisted(sample.files)) == pinned_lines(sample.files)
+    expect pinned_lines(hoisted(sample)) == pinned_lines(sample.files)
   })
 }
 
-test "no write gives a file a new unset line" {
+test "without the option, no write gives a file a new unset line" {
   for_each_sample(sample => {
-    for wave in waves_for(sample.files) {
+    if sample.may_unset { return }
+    for wave in waves_for(sample) {
       for write in wave {
         had = unset_keys(sample.files.get(write.file) else "")
         expect unset_keys(write.text).all(key => had.has(key))
@@ -56,9 +58,24 @@ test "no write gives a file a new unset line" {
   })
 }
 
+test "the option leaves a setting fewer lines in a country, or else makes no difference to it" {
+  var improved = 0
+  for seed in 0..seed_count {
+    (usual, after) = (hoisted(generate(u64(seed))), hoisted(generate(u64(seed), true)))
+    for country in countries {
+      for key in keys {
+        (without, now) = (lines_of(usual, key, country), lines_of(after, key, country))
+        if now.size < without.size { improved += 1 } else { expect now == without }
+      }
+    }
+  }
+
+  expect improved > 100
+}
+
 test "in each country, a setting has fewer lines, or the very same lines and comments" {
   for_each_sample(sample => {
-    after = hoisted(sample.files)
+    after = hoisted(sample)
     for country in countries {
       for key in keys {
         (was, now) = (lines_of(sample.files, key, country), lines_of(after, key, country))
@@ -70,8 +87,8 @@ test "in each country, a setting has fewer lines, or the very same lines and com
 
 test "each tally counts the lines in the text" {
   for_each_sample(sample => {
-    after = hoisted(sample.files)
-    tallies = for_files(sample.files).1
+    after = hoisted(sample)
+    tallies = for_files(sample.files, sample.may_unset).1
     for key in keys {
       counted = Tally { before: lines_of(sample.files, key).size, after: lines_of(after, key).size }
       expect (tallies.get(key) else Tally {}) == counted
@@ -87,12 +104,12 @@ fn labels(files: Files) -> Set<Text> {
 }
 
 test "no comment is lost" {
-  for_each_sample(sample => { expect labels(hoisted(sample.files)) == labels(sample.files) })
+  for_each_sample(sample => { expect labels(hoisted(sample)) == labels(sample.files) })
 }
 
 test "a line only has comments that were written about its key and its value, in its country" {
   for_each_sample(sample => {
-    after = hoisted(sample.files)
+    after = hoisted(sample)
     for country in countries {
       for key in keys {
         was = lines_of(sample.files, key, country).values()
@@ -108,7 +125,7 @@ test "a line only has comments that were written about its key and its value, in
 
 test "comments that several files share are kept once" {
   for_each_sample(sample => {
-    after = hoisted(sample.files)
+    after = hoisted(sample)
     for key in keys {
       var blocks = Set<List<Str>>(), remarks = Set<Str>()
       was = lines_of(sample.files, key)
@@ -131,7 +148,7 @@ test "comments that several files share are kept once" {
 
 test "a changed file keeps its loose comments, its byte-order mark and its first line's ending" {
   for_each_sample(sample => {
-    for name, text in hoisted(sample.files) {
+    for name, text in hoisted(sample) {
       original: Str = sample.files.get(name) else ""
       if sample.files.get(name) == text { continue }
 
@@ -157,9 +174,11 @@ fn is_subsequence(part: [Text], whole: [Text]) -> Bool {
 }
 
 test "a second run has nothing to do" {
-  for_each_sample(sample => { expect waves_for(hoisted(sample.files)).is_empty() })
+  for_each_sample(sample => {
+    expect waves_for(Sample { ..sample, files: hoisted(sample) }).is_empty()
+  })
 }
 
 test "the samples include trees that need every wave" {
-  expect any seed in 0..seed_count { waves_for(generate(u64(seed)).files).size == order.size }
+  expect any seed in 0..seed_count { waves_for(generate(u64(seed))).size == order.size }
 }

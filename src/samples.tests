@@ -8,6 +8,7 @@ pub data Sample {
   files: Files = Map(),
   meant: Map<Text, ModelFile> = Map(),
   zones: List<Text> = [],
+  may_unset: Bool = false,  // whether it's hoisted with --unset
 }
 
 pub const countries: List<Text> = ["fr", "us"]
@@ -131,8 +132,8 @@ fn add_place(edit sample: Sample, name: Str, choices: [Text?], edit rng: random.
   for i in 0..child_count { add_place(edit sample, "{name}/{i}", below, edit rng) }
 }
 
-pub fn generate(seed: u64) -> Sample {
-  var sample = Sample {}, rng = random.new(seed)
+pub fn generate(seed: u64, may_unset: Bool = false) -> Sample {
+  var sample = Sample { may_unset }, rng = random.new(seed)
   first = rng.below(values.size)
   var choices = List<Text?>()
   for offset in 0..3 { choices.push(values[(first + offset) % values.size]) }

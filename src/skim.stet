@@ -34,6 +34,17 @@ fn key_of(line: Str) -> Str? {
   if line.get(end) == '=' { start } else { start.strip_prefix("unset")?.trim() }
 }
 
+pub fn unset_keys(text: Str) -> Set<Str> {
+  var keys = Set<Str>()
+  if not text.contains("unset") { return keys }
+
+  for entry in skim(text).entries {
+    if entry.line.get(key_end(entry.line)) != '=' { keys.add(entry.key) }
+  }
+
+  keys
+}
+
 pub fn is_comment(line: Str) -> Bool { line.trim_start().starts_with("#") }
 
 // Any value, and any comment beside it.
