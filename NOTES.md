@@ -61,7 +61,8 @@ None.
   that key in or above it, its comments stay, with a note that quotes the line. They also go to any
   lines that take over its other zones. A line with no comments leaves no note.
 - Without `--unset`, the report's last line says how many more lines the option would save, if any.
-  With it, the report lists any new unset lines, in byte order of path and then of key.
+  With it, the report lists any new unset lines, in byte order of path and then of key. A
+  control character, a direction mark or a byte that isn't UTF-8 shows there as U+FFFD.
 - A new line goes at the end of its file. A file that's emptied stays, since it may be a zone.
 - A changed file keeps its permissions and byte-order mark, and ends each line as its first ended.
 - A new file has its pattern's ACL, and not its folder's default one. It gets no set-ID or sticky

@@ -11,7 +11,11 @@ pub type Audited {
   pub readonly waves: List<Wave>,
   pub readonly changed: Files,  // what the written files hold after the last wave
   pub readonly tallies: Map<Text, Tally>,
+  pub readonly new_unsets: List<NewUnset>,
 }
+
+// An unset line in a file that had none for that key.
+pub data NewUnset { file: Text, key: Text }
 
 // Each of these means that this program has a bug.
 pub type Harm =
@@ -53,7 +57,8 @@ pub fn audit(
   check_savings(files, changed)
   if count_lines(files, changed) != tallies { fail Harm.miscounted }
 
-  Audited { waves, changed, tallies }
+  new_unsets = list_new_unsets(files, changed)
+  Audited { waves, changed, tallies, new_unsets }
 }
 
 fn check_no_new_unsets(files: Files, waves: [Wave]) {
@@ -64,6 +69,15 @@ fn check_no_new_unsets(files: Files, waves: [Wave]) {
       }
     }
   }
+}
+
+fn list_new_unsets(files: Files, changed: Files) -> List<NewUnset> {
+  var found = List<NewUnset>()
+  for file, text in changed {
+    for key in newly_unset_keys(files, file, text) { found.push(NewUnset { file, key }) }
+  }
+
+  found
 }
 
 fn newly_unset_keys(files: Files, file: Str, text: Str) -> Set<Str> {

@@ -59,6 +59,7 @@ fn run(options: Options) {
   io.with_stdout(print => {
     if options.diff { print(report.changes(files, audited.changed)) }
     print(report.savings(audited.tallies, audited.changed.size, options.write))
+    print(report.new_unsets(audited.new_unsets))
   }) catch e {
     fail Failure.not_printed(e)
   }

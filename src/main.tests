@@ -234,15 +234,31 @@ fn expect_sample_kept(sample: Sample) {
   expect pinned_lines(files) == pinned_lines(sample.files)
 }
 
+// What has to follow the total.
+fn expected_ending(before: Files, after: Files) -> Text {
+  var rows = ""
+  for name in after.keys().sorted() {
+    for key in unset_keys(after[name]).sorted() {
+      if not unset_keys(before.get(name) else "").has(key) { rows += "{name}: {key}\n" }
+    }
+  }
+
+  if rows == "" { "" } else { "\nNew unset lines:\n{rows}" }
+}
+
 test "every number in the report is borne out by the files on the disk" (seed: u64) with scenarios {
   sample = samples.generate(seed)
+  arguments = each("rides --write", "rides --write --unset")
   with_sample(sample, () => {
-    outcome = run_command("rides --write")
+    outcome = run_command(arguments)
     expect outcome.exit_code == 0
     expect_sample_kept(sample)
 
     after = read_back(sample)
-    printed = outcome.stdout.lines().map(line => line.words().list())
+    ending = expected_ending(sample.files, after)
+    expect outcome.stdout.ends_with(ending)
+
+    printed = outcome.stdout.trim_suffix(ending).lines().map(line => line.words().list())
     var total = 0, saved = 0
     for key in samples.keys {
       (was, now) = (lines_of(sample.files, key).size, lines_of(after, key).size)
@@ -473,5 +489,88 @@ test "a kill, a power cut or a bad disk gives no unset zone a value" with scenar
     expect run_command("rides --write{option}").exit_code == 0
     expect_sample_kept(sample)
     expect lines_of(read_back(sample), "fee").size == line_count
+  })
+}
+
+test "--unset lifts a value past a gap, and says where the gap is" with scenarios {
+  full = "fee = 5\nunit = mi\n"
+  zones: List<Text> = ["us/nyc/jfk", "us/nyc/lga", "us/nyc/soho", "us/nyc/pier"]
+  var files: Files = Map.of(zones, zone => ("{zone}.conf", "{full}"))
+  files["us/nyc/pier.conf"] = "unit = mi\n"
+  sample = Sample { files, zones }
+  with_sample(sample, () => {
+    rows = """
+      Setting  Before  After  Saved
+      unit          4      1      3
+      fee           3      2      1
+      """
+
+    total = "4 of 7 setting lines, changing 5 files."
+    gaps = "New unset lines:\nus/nyc/pier.conf: fee"
+    dry_run = "{rows}\n\nWould save {total} Add --write to do it.\n\n{gaps}"
+    expect_report("rides --unset", dry_run)
+    patch = run_command("rides --unset --diff").stdout
+    expect patch.contains("\n-unit = mi\n+unset fee\n") and patch.ends_with("{dry_run}\n")
+    expect read_back(sample) == files
+
+    expect_report("rides --unset --write", "{rows}\n\nSaved {total}\n\n{gaps}")
+    expect read_file("rides/us/nyc.conf") == full
+    expect read_file("rides/us/nyc/pier.conf") == "unset fee\n"
+    for zone in zones[..3] { expect read_file("rides/{zone}.conf") == "" }
+    expect_report("rides --write", "Nothing to save in 3 setting lines.")
+  })
+}
+
+test "a city gets one unset line for its zones, and a value that's too rare stays" with scenarios {
+  files = files_of([
+    ("us/bos/a.conf", "fee = 5\ntip = 1\n"),
+    ("us/chi/a.conf", "fee = 5\ntip = 1\n"),
+    ("us/dc/a.conf", "fee = 5\n"),
+    ("us/nyc/a.conf", "fee = 5\n"),
+    ("us/la/a.conf", ""),
+    ("us/la/b.conf", ""),
+    ("us/la/c.conf", "fee =\n"),
+  ])
+
+  with_sample(Sample { files }, () => {
+    expected = """
+      Setting  Before  After  Saved
+      fee           5      3      2
+
+      Saved 2 of 7 setting lines, changing 6 files.
+
+      New unset lines:
+      us/la.conf: fee
+      """
+
+    expect_report("rides --unset --write", expected)
+    expect read_file("rides/us.conf") == "fee = 5\n"
+    expect read_file("rides/us/la/c.conf") == "fee =\n"
+    for city in ["bos", "chi"] { expect read_file("rides/us/{city}/a.conf") == "tip = 1\n" }
+  })
+}
+
+test "unset lines only rise with --unset, and take their comments along" with scenarios {
+  banned = "# Banned here.\nunset fee\n"
+  files = files_of([
+    ("us.conf", "fee = 5  # @pin\n"),
+    ("us/nyc/jfk.conf", ""),
+    ("us/la/lax.conf", banned),
+    ("us/la/pier.conf", banned),
+  ])
+
+  with_sample(Sample { files }, () => {
+    expected = """
+      Setting  Before  After  Saved
+      fee           3      2      1
+
+      Saved 1 of 3 setting lines, changing 3 files.
+
+      New unset lines:
+      us/la.conf: fee
+      """
+
+    expect_report("rides --write --unset", expected)
+    expect read_file("rides/us/la.conf") == banned
   })
 }

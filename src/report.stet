@@ -1,6 +1,9 @@
 // What the command prints.
 import diff
+import printf
+import system
 import unicode
+import ./audit { NewUnset }
 import ./hoist { Tally }
 import ./tree { Files }
 
@@ -26,6 +29,25 @@ pub fn savings(tallies: Map<Text, Tally>, changed_files: Int, is_written: Bool) 
 }
 
 fn lines_saved(tally: Tally) -> Int { tally.before - tally.after }
+
+// These are listed since a gap is often a slip in copying.
+pub fn new_unsets(lines: [NewUnset]) -> Text {
+  if lines.is_empty() { return "" }
+
+  var text = "\nNew unset lines:\n"
+  for line in lines.sorted_by(row => (system.raw_name_bytes(row.file), row.key[..])) {
+    text.add("{printf.replace_control_chars(line.file)}: {line.key}\n")
+  }
+
+  text
+}
+
+test "new unset lines go in byte order of path and then of key, with one row for each" {
+  not_utf8 = "c/{system.decode_file_name([0x80])}"
+  given = [("c/é", "a"), (not_utf8[..], "a"), ("c/t/a", "a"), ("c/t/a", "B"), ("c/t\nu", "z")]
+  expect new_unsets(given.map(((file, key)) => NewUnset { file, key })).lines()[2..]
+    == ["c/t\u{fffd}u: z", "c/t/a: B", "c/t/a: a", "c/\u{fffd}: a", "c/é: a"]
+}
 
 // A unified diff of the changed files, whose names are relative to the folder.
 pub fn changes(files: Files, changed: Files) -> List<u8> {
