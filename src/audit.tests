@@ -170,7 +170,7 @@ test "a new unset line has to be asked for, even if it would only be there for a
 
 fn audit_own_plan(files: Files) {
   for may_unset in [false, true] {
-    (waves, tallies) = plan.for_files(files, may_unset)
+    plan.Plan { waves, tallies, .. } = plan.for_files(files, may_unset)
     _ = audit(files, waves, tallies, may_unset)
   }
 }
@@ -205,7 +205,7 @@ fn damage(edit waves: List<Wave>, edit rng: random.Rng) {
 
 test "a damaged plan is refused, unless the model finds that it harms no zone" (seed: u64) {
   sample = samples.generate(seed)
-  planned = plan.for_files(sample.files, each(false, true)).0
+  planned = plan.for_files(sample.files, each(false, true)).waves
   if planned.is_empty() { return }
 
   var rng = random.new(seed)

@@ -52,7 +52,7 @@ fn wanted_access(given: Map<Text, Access>) -> Map<Text, Access> {
 fn hoist_rides() {
   rides = io.Folder.open_to_edit("rides")
   files = load(rides)
-  (waves, tallies) = plan.for_files(files)
+  plan.Plan { waves, tallies, .. } = plan.for_files(files)
   save(rides, audit.audit(files, waves, tallies), files)
 }
 

@@ -3,14 +3,18 @@ import ./document { Setting }
 import ./edits { Edits, with_comments_of }
 import ./layout { Layout, Line, Value }
 import ./outline { Outline, outline }
-import ./rearrange { rearranged }
+import ./rearrange { fewest_lines, rearranged }
 import ./tree { PlaceId, Tree }
 
 // How many lines state a setting, in the whole tree.
 pub data Tally { before: Int = 0, after: Int = 0 }
 
 // `edits` has an item for each place, and `tallies` has one for each key.
-pub data Hoisting { edits: List<Edits>, tallies: Map<Text, Tally> = Map() }
+pub data Hoisting {
+  edits: List<Edits>,
+  tallies: Map<Text, Tally> = Map(),
+  missed_lines: Int = 0,  // how many more lines new unset lines would save
+}
 
 // The lines that state one setting in one country.
 type Lines = Map<PlaceId, Setting>
@@ -22,11 +26,7 @@ pub fn hoist(tree: Tree, may_unset: Bool = false) -> Hoisting {
     var by_key = Map<Str, Lines>()
     collect_lines(tree, country, edit by_key)
     for key, lines in by_key {
-      line_count =
-        hoist_setting(key, outline(tree, country, lines), lines, may_unset, edit hoisting.edits)
-      edit tally = hoisting.tallies.get_or_insert(key, Tally {})
-      tally.before += lines.size
-      tally.after += line_count
+      hoisting.add_setting(key, outline(tree, country, lines), lines, may_unset)
     }
   }
 
@@ -43,14 +43,7 @@ fn collect_lines(tree: Tree, id: PlaceId, edit by_key: Map<Str, Lines>) {
   for child in tree.places[id].children { collect_lines(tree, child, edit by_key) }
 }
 
-// Returns the number of lines that the setting ends up with.
-fn hoist_setting(
-  key: Str,
-  country: Outline,
-  lines: Lines,
-  may_unset: Bool,
-  edit edits: List<Edits>,
-) -> Int {
+fn Hoisting.add_setting(edit self, key: Str, country: Outline, lines: Lines, may_unset: Bool) {
   from key, lines
 
   var values = Map<Str, Value>()
@@ -59,10 +52,15 @@ fn hoist_setting(
   if now != was {
     var handover = Handover {}
     handover.follow(country, was, now, Suppliers {})
-    handover.add_edits(key, lines, edit edits)
+    handover.add_edits(key, lines, edit @edits)
   }
 
-  now.line_count()
+  line_count = now.line_count()
+  if not may_unset { @missed_lines += line_count - fewest_lines(was) }
+
+  edit tally = @tallies.get_or_insert(key, Tally {})
+  tally.before += lines.size
+  tally.after += line_count
 }
 
 fn layout_of(part: Outline, lines: Lines, edit values: Map<Str, Value>) -> Layout {

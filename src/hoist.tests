@@ -196,12 +196,13 @@ test "the places that an outline leaves out make no difference to any edit" (see
     files = sparse_country(edit rng)
     parsed = tree.parse(files)
     country = parsed.countries[0]
-    var by_key = Map<Str, Lines>(), expected = List.filled(parsed.places.size, Edits {})
+    var by_key = Map<Str, Lines>()
+    var expected = Hoisting { edits: List.filled(parsed.places.size, Edits {}) }
     collect_lines(parsed, country, edit by_key)
     for key, lines in by_key {
-      _ = hoist_setting(key, whole_outline(parsed, country), lines, may_unset, edit expected)
+      expected.add_setting(key, whole_outline(parsed, country), lines, may_unset)
     }
 
-    expect hoist(parsed, may_unset).edits == expected
+    expect hoist(parsed, may_unset) == expected
   }
 }

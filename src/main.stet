@@ -4,7 +4,7 @@ import io
 import system
 import ./audit { Harm }
 import ./disk { GroupRefused }
-import ./plan
+import ./plan { Plan }
 import ./report
 import ./tree { BadFile }
 
@@ -50,7 +50,7 @@ fn run(options: Options) {
   files = disk.load(folder)
   if files.is_empty() { fail Failure.no_files(folder.name) }
 
-  (waves, tallies) = plan.for_files(files, options.unset)
+  Plan { waves, tallies, missed_lines } = plan.for_files(files, options.unset)
   audited = audit.audit(files, waves, tallies, options.unset)
   if options.write {
     disk.save(folder, audited, files) catch io.Error(e) { fail Failure.not_saved(e) }
@@ -60,6 +60,7 @@ fn run(options: Options) {
     if options.diff { print(report.changes(files, audited.changed)) }
     print(report.savings(audited.tallies, audited.changed.size, options.write))
     print(report.new_unsets(audited.new_unsets))
+    print(report.unset_hint(missed_lines))
   }) catch e {
     fail Failure.not_printed(e)
   }

@@ -234,8 +234,16 @@ fn expect_sample_kept(sample: Sample) {
   expect pinned_lines(files) == pinned_lines(sample.files)
 }
 
-// What has to follow the total.
-fn expected_ending(before: Files, after: Files) -> Text {
+const one_more = "With --unset, 1 more setting line would be saved."
+
+// What has to follow the total. `shortest` is what a further run with --unset left.
+fn expected_ending(before: Files, after: Files, shortest: Files) -> Text {
+  missed = samples.keys.sum(key => lines_of(after, key).size - lines_of(shortest, key).size)
+  if missed == 1 { return "{one_more}\n" }
+  if missed != 0 {
+    return "With --unset, {missed} more setting lines would be saved.\n"
+  }
+
   var rows = ""
   for name in after.keys().sorted() {
     for key in unset_keys(after[name]).sorted() {
@@ -255,7 +263,8 @@ test "every number in the report is borne out by the files on the disk" (seed: u
     expect_sample_kept(sample)
 
     after = read_back(sample)
-    ending = expected_ending(sample.files, after)
+    expect run_command("rides --write --unset").exit_code == 0
+    ending = expected_ending(sample.files, after, read_back(sample))
     expect outcome.stdout.ends_with(ending)
 
     printed = outcome.stdout.trim_suffix(ending).lines().map(line => line.words().list())
@@ -499,6 +508,16 @@ test "--unset lifts a value past a gap, and says where the gap is" with scenario
   files["us/nyc/pier.conf"] = "unit = mi\n"
   sample = Sample { files, zones }
   with_sample(sample, () => {
+    without_option = """
+      Setting  Before  After  Saved
+      unit          4      1      3
+
+      Would save 3 of 7 setting lines, changing 5 files. Add --write to do it.
+      {one_more}
+      """
+
+    expect_report("rides", without_option)
+
     rows = """
       Setting  Before  After  Saved
       unit          4      1      3
@@ -570,6 +589,7 @@ test "unset lines only rise with --unset, and take their comments along" with sc
       us/la.conf: fee
       """
 
+    expect_report("rides --write", "Nothing to save in 3 setting lines.\n{one_more}")
     expect_report("rides --write --unset", expected)
     expect read_file("rides/us/la.conf") == banned
   })

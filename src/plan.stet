@@ -13,6 +13,9 @@ pub type Wave = List<Write>
 // `replaces` is what the file holds just before, or none if it's new.
 pub data Write { file: Text, replaces: Text?, text: Text }
 
+// The writes, the lines that they save, and how many more lines new unset lines would save.
+pub data Plan { waves: List<Wave>, tallies: Map<Text, Tally>, missed_lines: Int }
+
 type Phase = add | finish
 
 // A country has nothing above it to wait for, so it's finished in one write.
@@ -24,12 +27,15 @@ const order: List<(Phase, Level)> = [
   (:finish, :zone),
 ]
 
-// Returns the writes, and the lines that they save. The parsed tree is large, so it's dropped here
-// and not kept through the audit.
-pub fn for_files(files: tree.Files, may_unset: Bool = false) -> (List<Wave>, Map<Text, Tally>) {
+// The parsed tree is large, so it's dropped here and not kept through the audit.
+pub fn for_files(files: tree.Files, may_unset: Bool = false) -> Plan {
   parsed = tree.parse(files)
   hoisting = hoist.hoist(parsed, may_unset)
-  (waves(files, parsed, hoisting.edits), hoisting.tallies)
+  Plan {
+    waves: waves(files, parsed, hoisting.edits),
+    tallies: hoisting.tallies,
+    missed_lines: hoisting.missed_lines,
+  }
 }
 
 fn waves(files: tree.Files, parsed: Tree, all_edits: [Edits]) -> List<Wave> {

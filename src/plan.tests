@@ -11,7 +11,7 @@ fn for_each_sample<E>(check: fn(Sample) fails E) {
   for seed in 0..seed_count { check(generate(u64(seed), may_unset)) }
 }
 
-fn waves_for(sample: Sample) -> List<Wave> { for_files(sample.files, sample.may_unset).0 }
+fn waves_for(sample: Sample) -> List<Wave> { for_files(sample.files, sample.may_unset).waves }
 
 fn hoisted(sample: Sample) -> Files {
   var after = copy sample.files
@@ -88,7 +88,7 @@ test "in each country, a setting has fewer lines, or the very same lines and com
 test "each tally counts the lines in the text" {
   for_each_sample(sample => {
     after = hoisted(sample)
-    tallies = for_files(sample.files, sample.may_unset).1
+    tallies = for_files(sample.files, sample.may_unset).tallies
     for key in keys {
       counted = Tally { before: lines_of(sample.files, key).size, after: lines_of(after, key).size }
       expect (tallies.get(key) else Tally {}) == counted

@@ -30,6 +30,13 @@ pub fn savings(tallies: Map<Text, Tally>, changed_files: Int, is_written: Bool) 
 
 fn lines_saved(tally: Tally) -> Int { tally.before - tally.after }
 
+pub fn unset_hint(missed_lines: Int) -> Text {
+  if missed_lines == 0 { return "" }
+  "With --unset, {missed_lines.with_noun("more setting line")} would be saved.\n"
+}
+
+expect unset_hint(40_741) == "With --unset, 40,741 more setting lines would be saved.\n"
+
 // These are listed since a gap is often a slip in copying.
 pub fn new_unsets(lines: [NewUnset]) -> Text {
   if lines.is_empty() { return "" }

@@ -10,7 +10,7 @@ const large = 20_000
 
 fn audited_tallies(files: Files) -> Map<Text, Tally> {
   tasks.isolated(limits: tasks.Limits { memory: 256 << 20 }, () => {
-    (waves, tallies) = plan.for_files(files)
+    plan.Plan { waves, tallies, .. } = plan.for_files(files)
     audit.audit(files, waves, tallies).tallies
   })
 }
