@@ -141,12 +141,12 @@ fn check_waves(files: Files, waves: [Wave]) {
       changed_keys = read_into(edit now, write.file, write.text)
 
       // For any other zone or key, all is as it was when it was last checked.
-      for zone in zones {
+      for_each_zone(zones, changed_keys, before, now, (zone, keys) => {
         (old_files, new_files) = (before.lineage(zone), now.lineage(zone))
-        for key in changed_keys {
+        for key in keys {
           check_zone(zone, key, old_files, new_files, edit handed_on, edit stranded)
         }
-      }
+      })
     }
   }
 
@@ -159,13 +159,53 @@ fn check_waves(files: Files, waves: [Wave]) {
   for wave in waves {
     for write in wave {
       place = write.file.trim_suffix(extension)
+      used = used_comments(before, place, zones_by_place[place])
       check_what_stays(write, files.get(write.file) else "", key => {
-        not stranded.has((place, key)) and zones_by_place[place].any(zone => {
-          before.lineage(zone).sources(key).any(source => source.place == place)
-        })
+        used.has(key) and not stranded.has((place, key))
       })
     }
   }
+}
+
+// Visits each zone with `keys`, but may leave out a key for which it has the very same lines as the
+// zone before it. Otherwise a parent with many rare keys would cost a check of each in every zone.
+fn for_each_zone<E>(
+  zones: [Str],
+  keys: [Text],
+  before: Snapshot,
+  now: Snapshot,
+  visit: fn(Str, [Text]) fails E,
+) {
+  if keys.is_empty() { return }
+  visit(zones[0], keys)
+  if zones.size == 1 { return }
+
+  wanted = Set.of(keys)
+  for at in 1..zones.size {
+    (previous, zone) = (zones[at - 1], zones[at])
+    unshared = before.unshared(zone, previous) + now.unshared(zone, previous)
+    if keys.size <= unshared.sum(file => file.values.size) {
+      visit(zone, keys)
+    } else {
+      stated = unshared.flat_map(file => file.values.keys())
+      visit(zone, stated.filter(key => wanted.has(key)).map(key => "{key}"))
+    }
+  }
+}
+
+// The keys of a place's commented lines that any of its zones uses.
+fn used_comments(before: Snapshot, place: Str, zones: [Str]) -> Set<Text> {
+  var used = Set<Text>()
+  for_each_zone(zones, before.commented_keys(place), before, before, (zone, keys) => {
+    files = before.lineage(zone)
+    for key in keys {
+      if not used.has(key) and files.sources(key).any(source => source.place == place) {
+        used.add(key)
+      }
+    }
+  })
+
+  used
 }
 
 fn read_into(edit places: Snapshot, file: Str, text: Str) -> List<Text> {

@@ -33,6 +33,20 @@ test "a value that changes, appears or disappears is caught" {
   expect audit_sample([[write("c/t.conf", "tip = 1")]]) fails Harm.zone_changed("c/t/b")
 }
 
+test "that's so wherever the one harmed zone comes among the others" {
+  zones = ["c/s", "c/t/a", "c/t/b", "c/u/a", "c/v"]
+  harmed = zones[each(0..zones.size)]
+  others = List.filled_by(9, n => "toll.{n} = 1\n").join("")
+  var files = files_of([("c.conf", others)])
+  for zone in zones {
+    files["{zone}.conf"] = if zone == harmed { "" } else { "unset fee" }
+  }
+
+  // With this many changed keys, a zone is only checked for those in which it may differ.
+  text = others.replace("\n", " # new\n") + "fee = 3"
+  expect check_waves(files, [[write("c.conf", text)]]) fails Harm.zone_changed(harmed)
+}
+
 test "so is a file that would add a zone" {
   expect audit_sample([[write("c/t/new.conf", "")]]) fails Harm.zone_changed("c/t/new")
 }

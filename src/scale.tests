@@ -9,9 +9,10 @@ import ./tree { Files }
 const large = 20_000
 
 fn audited_tallies(files: Files) -> Map<Text, Tally> {
+  may_unset = each(false, true)
   tasks.isolated(limits: tasks.Limits { memory: 256 << 20 }, () => {
-    plan.Plan { waves, tallies, .. } = plan.for_files(files)
-    audit.audit(files, waves, tallies).tallies
+    plan.Plan { waves, tallies, .. } = plan.for_files(files, may_unset)
+    audit.audit(files, waves, tallies, may_unset).tallies
   })
 }
 
@@ -42,4 +43,17 @@ test "so is a tidy country with many zones and many explained settings" {
   }
 
   expect audited_tallies(files).get("fee") == Tally { before: large, after: 1 }
+}
+
+test "so is deleting many needless unset lines from above many zones" {
+  set_time_limit(60s)
+  above = each("unset toll.N", "toll.N = 2")
+  var files: Files = Map()
+  for n in 0..large {
+    files.get_or_insert("c.conf", "").add("# why\n{above.replace("N", "{n}")}\n")
+    files.get_or_insert("c/t.conf", "").add("unset toll.{n} # ended\n")
+    files["c/t/{n}.conf"] = "toll.{n} = 1\n"
+  }
+
+  expect audited_tallies(files).values() == List.filled(large, Tally { before: 3, after: 1 })
 }

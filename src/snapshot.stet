@@ -56,12 +56,17 @@ fn differing_keys(was: Stated, now: Stated) -> List<Text> {
   keys
 }
 
-// For each place, the zones at or below it. A zone is a place with nothing below it.
+pub fn Snapshot.commented_keys(self, place: Str) -> List<Text> {
+  stated = @places.get(place) else return []
+  stated.comments.map((key, _) => "{key}")
+}
+
+// For each place, the zones at or below it, in order. A zone is a place with nothing below it.
 pub fn Snapshot.zones_by_place(self) -> Map<Str, List<Str>> {
   var parents = Set<Str>(), zones = Map<Str, List<Str>>()
   for name, _ in @places { parents.extend(names_upward(name)[1..]) }
 
-  for name, _ in @places {
+  for name in @places.keys().sorted() {
     if parents.has(name) { continue }
     for place in names_upward(name) { zones.get_or_insert(place, []).push(name) }
   }
@@ -90,6 +95,18 @@ pub fn Snapshot.lineage(self, zone: Str) -> Lineage {
   }
 
   Lineage { files }
+}
+
+// The files that are in or above just one of two zones.
+pub fn Snapshot.unshared(self, zone: Str, other: Str) -> List<read Stated> {
+  (ours, theirs) = (names_upward(zone), names_upward(other))
+  var files = List<read Stated>()
+  for place in ours + theirs {
+    if ours.has(place) and theirs.has(place) { continue }
+    if @places.get(place) is some(stated) { files.push(stated) }
+  }
+
+  files
 }
 
 pub fn Lineage.value(self, key: Str) -> Str? {
