@@ -3,7 +3,7 @@ import ./document { Setting }
 import ./edits { Edits, with_comments_of }
 import ./layout { Layout, Line, Value }
 import ./outline { Outline, outline }
-import ./rearrange { fewest_lines, rearranged }
+import ./rearrange { rearranged, shorter_with_unsets }
 import ./tree { PlaceId, Tree }
 
 // How many lines state a setting, in the whole tree.
@@ -56,7 +56,9 @@ fn Hoisting.add_setting(edit self, key: Str, country: Outline, lines: Lines, may
   }
 
   line_count = now.line_count()
-  if not may_unset { @missed_lines += line_count - fewest_lines(was) }
+  if not may_unset and shorter_with_unsets(was, now) is some(shorter) {
+    @missed_lines += line_count - shorter.line_count()
+  }
 
   edit tally = @tallies.get_or_insert(key, Tally {})
   tally.before += lines.size

@@ -49,13 +49,18 @@ pub fn rearranged(country: Layout, may_unset: Bool = false) -> Layout {
 
   usual = without_new_unsets(country)
   if not may_unset { return usual }
-
-  proposed = laid_out(country, none, none, true)
-  if proposed.line_count() < usual.line_count() { proposed } else { usual }
+  shorter_with_unsets(country, usual) else usual
 }
 
-// How many lines `rearranged` would leave if it might add unset lines.
-pub fn fewest_lines(country: Layout) -> Int { laid_out(country, none, none, true).line_count() }
+// The best layout of all, if it has fewer lines than `usual`, the best with no new unset line.
+pub fn shorter_with_unsets(country: Layout, usual: Layout) -> Layout? {
+  // A new unset line needs a value above it, which makes two lines. So most rare keys stop here.
+  line_count = usual.line_count()
+  if line_count <= 2 { return none }
+
+  proposed = laid_out(country, none, none, true)
+  if proposed.line_count() < line_count { proposed } else { none }
+}
 
 fn without_new_unsets(country: Layout) -> Layout {
   claim same_zones(country, none, result, none) and keeps_pins(country, result)

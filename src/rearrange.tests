@@ -157,9 +157,10 @@ fn counts(was: Layout, now: Layout) -> (Int, Int, Int) {
 fn expect_best(parents: [Int], cells: [Cell]) {
   was = build(parents, cells, 0)
   found = search(parents, cells)
-  expect counts(was, rearranged(was)) == found.filter(((_, new_unsets, _)) => new_unsets == 0).min()
+  usual = rearranged(was)
+  expect counts(was, usual) == found.filter(((_, new_unsets, _)) => new_unsets == 0).min()
   expect counts(was, rearranged(was, true)) == found.min()
-  expect fewest_lines(was) == found.min()?.0
+  expect counts(was, shorter_with_unsets(was, usual) else usual) == found.min()
 }
 
 test "no layout has fewer lines, or as few with a smaller change" (cells: [Cell; 7]) {
