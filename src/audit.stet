@@ -277,7 +277,8 @@ fn check_zone(
     heir = heirs.first_where(file => {
       file.values[key] == value and file.comments.get(key)?.has_all(wanted) == true
     }) else {
-      if value is not none { fail Harm.comment_lost(source.place + extension) }
+      may_stay = value is none and (distance > 0 or heirs.is_empty())
+      if not may_stay { fail Harm.comment_lost(source.place + extension) }
       stranded.get_or_insert((source.place, key), []).push(zone)
       continue
     }

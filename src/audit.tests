@@ -175,6 +175,14 @@ test "they still have to follow a zone that has a line" {
   expect audit(files, [[note]], tallies) fails Harm.comment_lost("c.conf")
 }
 
+test "that holds for as long as the zone has a line, even if it ends up with none" {
+  files = files_of([("c.conf", "unset fee"), ("c/t.conf", "unset fee # why")])
+  tallies = tallies_of([("fee", 2, 0)])
+  (country, city) = (write("c.conf", ""), write("c/t.conf", "# Removed: unset fee # why"))
+  expect audit(files, [[country], [city]], tallies) succeeds
+  expect audit(files, [[city], [country]], tallies) fails Harm.comment_lost("c/t.conf")
+}
+
 test "a new unset line has to be asked for, even if it would only be there for a moment" {
   lift = write("c/t.conf", "fee = 3")
   for_a_moment = write("c/t.conf", "fee = 3\nunset tip # was tip = 1")
