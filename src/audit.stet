@@ -223,7 +223,7 @@ fn check_what_stays(write: Write, original: Str, is_traveling: fn(Str) -> Bool) 
   for entry in was.entries {
     if not entry.looks_commented() or is_traveling(entry.key) { continue }
     staying.extend(entry.above)
-    if entry.line.has('#') { staying.push(entry.line) }
+    staying.push(entry.line)
   }
 
   if not has_in_order(now.loose, was.loose) or not has_in_order(write.text.lines(), staying) {

@@ -167,7 +167,14 @@ test "an unset line's comments stay in its file if a zone ends up with no line" 
   expect audit(files, [[write("c.conf", text)]], tallies) fails Harm.comment_lost("c.conf")
 }
 
-test "they still have to follow a zone that has a line" {
+test "the note has to quote the line, even if all of its comments were above it" {
+  files = files_of([("c.conf", "# why\nunset fee\t\n")])
+  tallies = tallies_of([("fee", 1, 0)])
+  expect audit(files, [[write("c.conf", "# why\n# Removed: unset fee")]], tallies) succeeds
+  expect audit(files, [[write("c.conf", "# why\n")]], tallies) fails Harm.comment_lost("c.conf")
+}
+
+test "an unset line's comments still have to follow a zone that has a line" {
   files = files_of([("c.conf", "unset fee # why"), ("c/t.conf", "unset fee"), ("c/u.conf", "")])
   tallies = tallies_of([("fee", 2, 1)])
   note = write("c.conf", "# Removed: unset fee # why")

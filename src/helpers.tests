@@ -101,13 +101,31 @@ fn ModelLine.says_all_of(self, other: ModelLine) -> Bool {
   @value == other.value and Set.of(@comments()).has_all(Set.of(other.comments()))
 }
 
-// Whether a note in or above the zone quotes this line, just below the line's comments.
-fn ModelLine.has_note(self, files: Files, zone: Str) -> Bool {
-  note = @above + ["# Removed, as no zone needed it: {@text.trim_start()}"]
-  files.any((name, text) => {
-    "{zone}/".starts_with(name.replace(".conf", "/"))
-      and model_file(text).loose.join("\n").contains(note.join("\n"))
-  })
+fn any_file_of(files: Files, zone: Str, is_wanted: fn(Str) -> Bool) -> Bool {
+  files.any((name, text) => "{zone}/".starts_with(name.replace(".conf", "/")) and is_wanted(text))
+}
+
+fn ModelLine.is_quoted_in(self, text: Str) -> Bool {
+  text.contains(@text.trim()) and @above.all(comment => text.contains(comment))
+}
+
+// After a whole run, an unset line's comments have followed the zone, or are in a note of their
+// own.
+pub fn expect_unsets_explained(before: Files, after: Files, zone: Str) {
+  now = model_lines(after, zone)
+  for key, lines in model_lines(before, zone) {
+    for line in lines {
+      if line.is_pinned() or line.value is not none { break }
+      if now.get(key) is some(heirs) {
+        expect heirs.any(heir => heir.says_all_of(line))
+      } else if not line.comments().is_empty() {
+        note = line.above + ["# Removed, as no zone needed it: {line.text.trim_start()}"]
+        expect any_file_of(after, zone, text => {
+          model_file(text).loose.join("\n").contains(note.join("\n"))
+        })
+      }
+    }
+  }
 }
 
 // Rules 1, 4 and 12, as one zone sees them. These hold at every moment of a run.
@@ -128,7 +146,8 @@ pub fn expect_zone_kept(before: Files, after: Files, zone: Str) {
       if heirs.any(heir => heir.says_all_of(line)) { continue }
 
       // Only an unset line may go with nothing to take over from it.
-      expect line.value is none and (line.comments().is_empty() or line.has_note(after, zone))
+      expect line.value is none
+      expect line.comments().is_empty() or any_file_of(after, zone, text => line.is_quoted_in(text))
     }
   }
 }

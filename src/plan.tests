@@ -107,6 +107,13 @@ test "no comment is lost" {
   for_each_sample(sample => { expect labels(hoisted(sample)) == labels(sample.files) })
 }
 
+test "an unset line's comments follow each zone that still has a line, and stay for any other" {
+  for_each_sample(sample => {
+    after = hoisted(sample)
+    for zone in sample.zones { helpers.expect_unsets_explained(sample.files, after, zone) }
+  })
+}
+
 test "a line only has comments that were written about its key and its value, in its country" {
   for_each_sample(sample => {
     after = hoisted(sample)
