@@ -592,5 +592,6 @@ test "unset lines only rise with --unset, and take their comments along" with sc
     expect_report("rides --write", "Nothing to save in 3 setting lines.\n{one_more}")
     expect_report("rides --write --unset", expected)
     expect read_file("rides/us/la.conf") == banned
+    for zone in ["lax", "pier"] { expect read_file("rides/us/la/{zone}.conf") == "" }
   })
 }

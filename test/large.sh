@@ -32,6 +32,7 @@ effective_settings() {
     function load(file,  line, parts) {
       while ((getline line < file) > 0) {
         if (line !~ /^#/ && split(line, parts, " = ") == 2) value[parts[1]] = parts[2]
+        if (line ~ /^unset /) delete value[substr(line, 7)]
       }
       close(file)
     }
@@ -52,14 +53,36 @@ effective_settings > before
 test -s before
 comments >> before
 pinned_lines >> before
-lines_before=$(count_lines)
-"$PROGRAM" rides --write > report
-effective_settings > after
-comments >> after
-pinned_lines >> after
-lines_after=$(count_lines)
 
-cmp before after
-test "$lines_after" -lt $((lines_before / 2))
-tr -d , < report | grep -q "^Saved $((lines_before - lines_after)) of $lines_before setting lines"
-"$PROGRAM" rides | grep -q '^Nothing to save'
+# Hoists with the given options, and checks the zones, the report and that nothing is left to do.
+hoist() {
+  lines_before=$(count_lines)
+  "$PROGRAM" rides --write "$@" > report
+  effective_settings > after
+  comments >> after
+  pinned_lines >> after
+  lines_after=$(count_lines)
+
+  cmp before after
+  test "$lines_after" -lt $((lines_before / 2))
+  tr -d , < report | grep -q "^Saved $((lines_before - lines_after)) of $lines_before setting lines"
+  "$PROGRAM" rides "$@" | grep -q '^Nothing to save'
+}
+
+unset_lines() {
+  find rides -name '*.conf' -exec grep -H '^unset' {} + | sed 's/^rides.//; s/:unset/:/' | sort
+}
+
+cp -R rides original
+hoist
+test -z "$(unset_lines)"
+more=$(tr -d , < report | sed -n '$s/^With --unset \([0-9]*\) more setting lines.*/\1/p')
+promised=$((lines_after - more))
+
+rm -r rides
+mv original rides
+hoist --unset
+test "$lines_after" -eq "$promised"
+unset_lines > added
+test -s added
+sed '1,/^New unset lines:$/d' report | cmp - added
