@@ -1,7 +1,11 @@
 # Notes
 
 ## Open questions
-None.
+`--prune` was asked to delete every country's or city's file that has no setting lines. It keeps two
+kinds, since deleting them would break a rule below.
+- May it delete a file that still has a comment? That would lose the comment, against rule 4.
+- May it delete the file of a city or a country that has no settings file below it? That place counts
+  as a zone, and would be gone along with the settings that it inherits, against rule 1.
 
 ## Rules that always hold
 1. Every zone has the same settings afterward, and a setting that was unset is still unset.
@@ -19,6 +23,8 @@ None.
 11. With `--unset`, a setting gains unset lines in a country only if it then has strictly fewer
     lines there than it would without the option.
 12. A zone that left a setting unset never gets a value for it, even if the run is killed halfway.
+13. No file is deleted without both `--prune` and `--write`.
+14. The files that the report says were deleted are just the files that were deleted.
 
 ## Other rules
 - The files have the format that README.md gives. Only `key = value` and `unset key` lines count as
@@ -63,7 +69,15 @@ None.
 - Without `--unset`, the report's last line says how many more lines the option would save, if any.
   With it, the report lists any new unset lines, in byte order of path and then of key. A
   control character, a direction mark or a byte that isn't UTF-8 shows there as U+FFFD.
-- A new line goes at the end of its file. A file that's emptied stays, since it may be a zone.
+- A new line goes at the end of its file. A file that's emptied stays, unless `--prune` deletes it.
+- `--prune` deletes a file just if it ends the run with nothing but blank lines or a byte-order mark,
+  and has a settings file below it. It does so even if the file is read-only. Folders stay.
+- `--prune` has no effect on where a line goes, or on the report's count of changed files. Its list
+  ends the report, in byte order of path, and shows paths as the list of new unset lines does.
+- The diff shows a deleted file among the changed ones, with `+++ /dev/null` and all of its old lines
+  removed. One of zero bytes is left out.
+- Files are deleted last, once every line is saved. If one can't be, saving stops with exit code 3.
+  A run that stops prints no report, so the blank files that it had already deleted aren't listed.
 - A changed file keeps its permissions and byte-order mark, and ends each line as its first ended.
 - A new file has its pattern's ACL, and not its folder's default one. It gets no set-ID or sticky
   bit, and no other extended attribute.
@@ -74,7 +88,7 @@ None.
 - Hidden names, and files that don't end in `.conf`, are ignored. Symbolic links are refused, and so
   are `.conf` files below the zones' level.
 - If a file is found to have been edited since it was read, saving stops there. Editors take no
-  lock, so an edit in the moment before the file is replaced can still be lost.
+  lock, so an edit in the moment before the file is replaced or deleted can still be lost.
 - An interrupted run may leave more lines than it found, until the next run. It may also leave an
   extra copy of a comment, which stays. Unset lines that it wrote aren't new to the next run, which
   doesn't list them.
