@@ -62,12 +62,15 @@ pub fn save(folder: io.Folder, audited: Audited, files: Files) {
 }
 
 fn stage(folder: io.Folder, write: Write, expected: Str, edit batch: file_changes.SaveBatch) {
-  // Editors don't take the folder's lock.
-  if folder.read(write.file) != expected.bytes { fail folder.error(write.file, :changed) }
-
+  check_unedited(folder, write.file, expected)
   folder.with_parent(write.file, (parent, name) => {
     batch.stage(parent, name, file_changes.SaveOptions {}, add => add(write.text))
   })
+}
+
+// Editors don't take the folder's lock.
+fn check_unedited(folder: io.Folder, file: Str, expected: Str) {
+  if folder.read(file) != expected.bytes { fail folder.error(file, :changed) }
 }
 
 // A new file is saved by itself, since a batch can't set its owner before it has its name.
@@ -115,4 +118,15 @@ fn give_if_allowed(draft: OpenFile, user: Int? = none, group: Int? = none) {
     reason: :denied | :invalid | :unsupported,
     ..,
   } {}
+}
+
+// `needless` has what each file should hold by now. They're all blank, so the deletions may reach
+// the disk in any order, and share one sync.
+pub fn delete(folder: io.Folder, needless: Files) {
+  for file, expected in needless {
+    check_unedited(folder, file, expected)
+    folder.remove(file, durable: false)
+  }
+
+  folder.sync_tree()
 }

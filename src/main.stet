@@ -1,12 +1,13 @@
-// hoist FOLDER [--write] [--diff] [--unset]
+// hoist FOLDER [--write] [--diff] [--unset] [--prune]
 import cli
 import io
 import system
 import ./audit { Harm }
 import ./disk { GroupRefused }
 import ./plan { Plan }
+import ./prune
 import ./report
-import ./tree { BadFile }
+import ./tree { BadFile, Files }
 
 // Moves settings that zones repeat up into their city's or country's file, and reports the lines
 // saved. FOLDER holds COUNTRY.conf, COUNTRY/CITY.conf and COUNTRY/CITY/ZONE.conf, made of
@@ -16,6 +17,7 @@ data Options {
   write: Bool,  // change the files, which are otherwise only read
   diff: Bool,   // print the changes as a unified diff, before the report
   unset: Bool,  // add `unset key` lines where that saves lines. The service must understand them
+  prune: Bool,  // delete the countries' and cities' files that end up blank, unless they're zones
 }
 
 Options is cli.Cli { folder as "FOLDER" }
@@ -26,7 +28,13 @@ fn run(options: Options) {
   // Nothing is saved without --write, or before the files were parsed and the plan was audited.
   claim if not options.write { disk.save never called }
   claim before disk.save(_, saved, _) { tree.parse returned _ and audit.audit returned saved }
-  claim never uses files except [files.read, io.Folder.open_to_edit, io.Folder.lock, disk.save]
+  claim never uses files except [
+    files.read,
+    io.Folder.open_to_edit,
+    io.Folder.lock,
+    disk.save,
+    disk.delete,
+  ]
 
   // The plan is audited against the files that were read.
   claim before audit.audit(given, _, _, _) {
@@ -52,8 +60,14 @@ fn run(options: Options) {
 
   Plan { waves, tallies, missed_lines } = plan.for_files(files, options.unset)
   audited = audit.audit(files, waves, tallies, options.unset)
+  needless: Files = if options.prune { prune.needless_files(files, audited.changed) } else { Map() }
   if options.write {
-    disk.save(folder, audited, files) catch io.Error(e) { fail Failure.not_saved(e) }
+    {
+      disk.save(folder, audited, files)
+      if options.prune { disk.delete(folder, needless) }
+    } catch io.Error(e) {
+      fail Failure.not_saved(e)
+    }
   }
 
   io.with_stdout(print => {
@@ -61,6 +75,7 @@ fn run(options: Options) {
     print(report.savings(audited.tallies, audited.changed.size, options.write))
     print(report.new_unsets(audited.new_unsets))
     print(report.unset_hint(missed_lines))
+    print(report.deletions(needless, options.write))
   }) catch e {
     fail Failure.not_printed(e)
   }

@@ -595,3 +595,131 @@ test "unset lines only rise with --unset, and take their comments along" with sc
     for zone in ["lax", "pier"] { expect read_file("rides/us/la/{zone}.conf") == "" }
   })
 }
+
+// Every settings file, found without knowing which there should be.
+fn whole_tree() -> Files {
+  scenarios.main_host().run_function(() => {
+    rides = io.Folder.open_to_read("rides")
+    names = rides.walk(enter: _ => true).map(entry => copy entry.name)
+    Map.of(
+      names.filter(name => name.ends_with(".conf")),
+      name => (copy name, rides.read_text(name)),
+    )
+  })
+}
+
+fn without(files: Files, names: [Str]) -> Files {
+  var rest = copy files
+  for name in names { _ = rest.swap_remove(name) }
+  rest
+}
+
+test "--prune deletes a city's file that the run empties, but only with --write" with scenarios {
+  files = files_of([
+    ("us.conf", "unit = mi\n"),
+    ("us/nyc.conf", "unit = mi\n"),
+    ("us/nyc/jfk.conf", "fee = 5\n"),
+    ("us/nyc/lga.conf", "fee = 4\n"),
+    ("us/la.conf", "tip = 1\n"),
+    ("us/la/lax.conf", "unit = mi\n"),
+  ])
+
+  with_sample(Sample { files }, () => {
+    rows = """
+      Setting  Before  After  Saved
+      unit          3      1      2
+      """
+
+    total = "2 of 6 setting lines, changing 2 files."
+    dry_run = "{rows}\n\nWould save {total} Add --write to do it."
+    expect_report("rides --prune", "{dry_run}\n\nFiles to delete:\nus/nyc.conf")
+    expect whole_tree() == files
+
+    expect_report("rides --prune --write", "{rows}\n\nSaved {total}\n\nDeleted files:\nus/nyc.conf")
+    var left = without(files, ["us/nyc.conf"])
+    left["us/la/lax.conf"] = ""
+    expect whole_tree() == left
+    expect_report("rides --prune", "Nothing to save in 4 setting lines.")
+  })
+}
+
+test "files that were already blank are deleted too, but only with --prune" with scenarios {
+  files = files_of([
+    ("us.conf", ""),
+    ("us/nyc.conf", "\n  \n"),
+    ("us/nyc/jfk.conf", "fee = 5\n"),
+    ("us/la.conf", "unset toll  # @pin\n"),
+    ("us/la/lax.conf", "fee = 4\n"),
+    ("us-west.conf", "\n"),
+    ("us-west/sf/sfo.conf", "fee = 3\n"),
+  ])
+
+  with_sample(Sample { files }, () => {
+    total = "Nothing to save in 4 setting lines."
+    expect_report("rides --write", total)
+    expect whole_tree() == files
+
+    deleted = ["us-west.conf", "us.conf", "us/nyc.conf"]
+    expect_report("rides --write --prune", "{total}\n\nDeleted files:\n{deleted.join("\n")}")
+    expect whole_tree() == without(files, deleted)
+  })
+}
+
+test "the list of files ends the report, and leaves out one that --unset fills" with scenarios {
+  files = files_of([
+    ("us.conf", ""),
+    ("us/nyc.conf", ""),
+    ("us/nyc/jfk.conf", "fee = 5\n"),
+    ("us/nyc/lga.conf", "fee = 5\n"),
+    ("us/nyc/soho.conf", "fee = 5\n"),
+    ("us/nyc/pier.conf", "tip = 1\n"),
+  ])
+
+  with_sample(Sample { files }, () => {
+    dry_run = "Nothing to save in 4 setting lines.\n{one_more}"
+    expect_report("rides --prune --diff", "{dry_run}\n\nFiles to delete:\nus.conf\nus/nyc.conf")
+
+    expected = """
+      Setting  Before  After  Saved
+      fee           3      2      1
+
+      Saved 1 of 4 setting lines, changing 5 files.
+
+      New unset lines:
+      us/nyc/pier.conf: fee
+
+      Deleted files:
+      us.conf
+      """
+
+    expect_report("rides --prune --unset --write", expected)
+    expect read_file("rides/us/nyc.conf") == "fee = 5\n"
+    expect read_file("rides/us.conf") is none
+  })
+}
+
+test "--prune keeps a file that has a comment, or is all there is of a zone" with scenarios {
+  files = files_of([
+    ("fr.conf", ""),
+    ("us.conf", "unit = mi\n"),
+    ("us/bos.conf", "unit = mi\n"),
+    ("us/la.conf", "# Ask legal first.\n\nunit = mi\n"),
+    ("us/la/lax.conf", ""),
+    ("us/nyc.conf", "unit = mi  # by law\n"),
+    ("us/nyc/jfk.conf", ""),
+    ("us/sf.conf", "unset toll  # ended\n"),
+    ("us/sf/sfo.conf", ""),
+  ])
+
+  with_sample(Sample { files }, () => {
+    write_file("rides/us/bos/README", "No pickup zones yet.\n")
+    expect run_command("rides --prune --write").stdout.ends_with("Deleted files:\nus/nyc.conf\n")
+
+    var left = without(files, ["us/nyc.conf"])
+    left["us.conf"] = "unit = mi  # by law\n"
+    left["us/bos.conf"] = ""
+    left["us/la.conf"] = "# Ask legal first.\n"
+    left["us/sf.conf"] = "# Removed, as no zone needed it: unset toll  # ended\n"
+    expect whole_tree() == left
+  })
+}

@@ -56,6 +56,24 @@ test "new unset lines go in byte order of path and then of key, with one row for
     == ["c/t\u{fffd}u: z", "c/t/a: B", "c/t/a: a", "c/\u{fffd}: a", "c/é: a"]
 }
 
+pub fn deletions(deleted: Files, is_written: Bool) -> Text {
+  if deleted.is_empty() { return "" }
+
+  var text = if is_written { "\nDeleted files:\n" } else { "\nFiles to delete:\n" }
+  for file in deleted.keys().sorted_by(name => system.raw_name_bytes(name)) {
+    text.add("{printf.replace_control_chars(file)}\n")
+  }
+
+  text
+}
+
+test "deleted files go in byte order, with one row for each" {
+  not_utf8 = "c/{system.decode_file_name([0x80])}"
+  given = ["c/é", not_utf8[..], "c/t\nu", "c.conf", "c-d.conf"]
+  expect deletions(Map.of(given, file => ("{file}", "")), true).lines()[2..]
+    == ["c-d.conf", "c.conf", "c/t\u{fffd}u", "c/\u{fffd}", "c/é"]
+}
+
 // A unified diff of the changed files, whose names are relative to the folder.
 pub fn changes(files: Files, changed: Files) -> List<u8> {
   var patch = List<u8>()
