@@ -71,7 +71,7 @@ fn run(options: Options) {
   }
 
   io.with_stdout(print => {
-    if options.diff { print(report.changes(files, audited.changed)) }
+    if options.diff { print(report.changes(files, audited.changed, needless)) }
     print(report.savings(audited.tallies, audited.changed.size, options.write))
     print(report.new_unsets(audited.new_unsets))
     print(report.unset_hint(missed_lines))

@@ -723,3 +723,60 @@ test "--prune keeps a file that has a comment, or is all there is of a zone" wit
     expect whole_tree() == left
   })
 }
+
+test "--diff shows a deleted file with all of its old lines removed" with scenarios {
+  zones = [("us/la/lax.conf", "fee = 4\n"), ("us/nyc/jfk.conf", "fee = 5\n")]
+  cities = [("us/la.conf", "unit = mi\n"), ("us/nyc.conf", "unit = mi\n")]
+  with_sample(Sample { files: files_of(zones[..] + cities) }, () => {
+    expected = """
+      --- /dev/null
+      +++ b/us.conf
+      @@ -0,0 +1 @@
+      +unit = mi
+      --- a/us/la.conf
+      +++ /dev/null
+      @@ -1 +0,0 @@
+      -unit = mi
+      --- a/us/nyc.conf
+      +++ /dev/null
+      @@ -1 +0,0 @@
+      -unit = mi
+      Setting  Before  After  Saved
+      unit          2      1      1
+
+      Saved 1 of 4 setting lines, changing 3 files.
+
+      Deleted files:
+      us/la.conf
+      us/nyc.conf
+      """
+
+    expect_report("rides --prune --diff --write", expected)
+    expect whole_tree() == files_of(zones[..] + [("us.conf", "unit = mi\n")])
+  })
+}
+
+test "that includes blank lines, and a file that was found blank is in its place" with scenarios {
+  files = files_of([
+    ("a.conf", "\n\t"),
+    ("a/s.conf", ""),
+    ("a/s/z.conf", ""),
+    ("b.conf", "fee = 3\n"),
+    ("b/t.conf", "\nfee = 3\ntip = 1\n"),
+    ("b/t/z.conf", "tip = 2\n"),
+  ])
+
+  with_sample(Sample { files }, () => {
+    patch = run_command("rides --prune --diff").stdout.cut_text("Setting").0.lines()
+    expect patch[..6] == [
+      "--- a/a.conf",
+      "+++ /dev/null",
+      "@@ -1,2 +0,0 @@",
+      "-",
+      "-\t",
+      `\ No newline at end of file`,
+    ]
+    expect patch[6..]
+      == ["--- a/b/t.conf", "+++ /dev/null", "@@ -1,3 +0,0 @@", "-", "-fee = 3", "-tip = 1"]
+  })
+}

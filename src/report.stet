@@ -74,13 +74,18 @@ test "deleted files go in byte order, with one row for each" {
     == ["c-d.conf", "c.conf", "c/t\u{fffd}u", "c/\u{fffd}", "c/é"]
 }
 
-// A unified diff of the changed files, whose names are relative to the folder.
-pub fn changes(files: Files, changed: Files) -> List<u8> {
+// A unified diff of the changed and the deleted files, whose names are relative to the folder.
+pub fn changes(files: Files, changed: Files, deleted: Files) -> List<u8> {
   var patch = List<u8>()
-  for name in changed.keys().sorted() {
+  for name in Set.of(changed.keys() + deleted.keys()).keys().sorted() {
+    is_deleted = deleted.has(name)
+    if is_deleted and files.get(name) == "" { continue }
+
     old_name = if files.has(name) { header_name("a/{name}") } else { "/dev/null" }
-    patch.extend("--- {old_name}\n+++ {header_name("b/{name}")}\n")
-    patch.append(diff.unified(files.get(name) else "", changed[name], 3))
+    new_name = if is_deleted { "/dev/null" } else { header_name("b/{name}") }
+    new_text: Str = if is_deleted { "" } else { changed[name] }
+    patch.extend("--- {old_name}\n+++ {new_name}\n")
+    patch.append(diff.unified(files.get(name) else "", new_text, 3))
   }
 
   patch
