@@ -780,3 +780,96 @@ test "that includes blank lines, and a file that was found blank is in its place
       == ["--- a/b/t.conf", "+++ /dev/null", "@@ -1,3 +0,0 @@", "-", "-fee = 3", "-tip = 1"]
   })
 }
+
+// The files that a model would delete from what a run without --prune left, in order.
+fn model_needless(sample: Sample, files: Files) -> List<Text> {
+  files.keys().sorted().filter(name => {
+    is_zone = sample.zones.has(name.replace(".conf", ""))
+    not is_zone and not files[name].has('#') and helpers.model_file(files[name]).settings.is_empty()
+  })
+}
+
+test "--prune only differs by the files that it lists, which are gone" (seed: u64) with scenarios {
+  set_time_limit(120s)
+  sample = samples.generate(seed)
+  arguments = each("rides --write", "rides --write --unset")
+  with_sample(sample, () => {
+    usual = run_command(arguments).stdout
+    unpruned = whole_tree()
+    expect sample.files.all((name, _) => unpruned.has(name))
+
+    scenarios.main_host().run_function(() => io.remove_tree("rides"))
+    for name, text in sample.files { write_file("rides/{name}", text) }
+    needless = model_needless(sample, unpruned)
+    list = if needless.is_empty() { "" } else { "\nDeleted files:\n{needless.join("\n")}\n" }
+    expect run_command("{arguments} --prune") == CommandResult { stdout: usual + list }
+    expect whole_tree() == without(unpruned, needless.map(name => name[..]))
+    expect_sample_kept(sample)
+  })
+}
+
+// With --prune, d.conf is deleted as it was found, and c/t.conf once it has been emptied.
+fn prunable() -> Sample {
+  files = files_of([
+    ("c.conf", "fee = 3 # @pin\n"),
+    ("c/t.conf", "fee = 3 # <why>\n"),
+    ("c/t/a.conf", ""),
+    ("d.conf", "\n"),
+    ("d/u.conf", ""),
+  ])
+
+  Sample { files, zones: ["c/t/a", "d/u"] }
+}
+
+test "a file that can't be deleted stops the saving, and there's no report" with scenarios {
+  files = files_of([("c/t.conf", ""), ("c/t/a.conf", "fee = 3\n")])
+  with_sample(Sample { files }, () => {
+    scenarios.main_host().run_function(() => {
+      helpers.set_access("c", Access { user: 0, group: 0, mode: 0o555 })
+    })
+
+    stderr = "hoist: rides/c/t.conf: access is denied. {after_failed_save}\n"
+    expect run_command("rides --prune --write") == CommandResult { exit_code: 3, stderr }
+    expect whole_tree() == files
+  })
+}
+
+test "a file that's edited after it was read or emptied isn't deleted" with scenarios {
+  (name, text) = (each("rides/d.conf", "rides/c/t.conf"), each("edited = yes\n", " \n"))
+  with_sample(prunable(), () => {
+    scenarios.set_disk_fault(:slow(1s))
+    process = scenarios.start_command("rides --prune --write")
+    scenarios.wait_for(10m, () => read_file("rides/c/t.conf") == "")
+    write_file(name, text)
+    expect process.wait_for_exit(10m) == 3
+    expect process.stdout() == ""
+    expect read_file(name) == text
+  })
+}
+
+test "after a kill, a power cut or a bad disk, a file that's listed is gone" with scenarios {
+  set_time_limit(120s)
+  sample = prunable()
+  with_sample(sample, () => {
+    first = simulate(() => run_command("rides --prune --write"))
+    scenarios.power_loss()
+    expect_sample_kept(sample)
+
+    kept: List<Text> = ["c.conf", "c/t/a.conf", "d/u.conf"]
+    left = whole_tree().keys().sorted()
+    expect kept.all(name => left.has(name))
+    if first.stdout.cut_text("Deleted files:\n").1 is some(rows) {
+      expect rows == "c/t.conf\nd.conf\n" and left == kept
+    }
+
+    expect run_command("rides --prune --write").exit_code == 0
+    expect whole_tree().keys().sorted() == kept
+    expect_sample_kept(sample)
+  })
+}
+
+test "a run that deletes files takes turns with any other" with scenarios {
+  set_time_limit(120s)
+  other = each("rides --prune", "rides --write", "rides --prune --write")
+  with_sample(prunable(), () => check_concurrent("rides --prune --write", other))
+}
