@@ -86,3 +86,25 @@ test "$lines_after" -eq "$promised"
 unset_lines > added
 test -s added
 sed '1,/^New unset lines:$/d' report | cmp - added
+
+# Adds cities whose files only repeat their country's, and checks --prune's list against the disk.
+for country in 0 1 2 3; do
+  echo 'region = west' >> "rides/$country.conf"
+  for folder in rides/"$country"/*/; do
+    mkdir "${folder%/}-copy"
+    echo 'region = west' > "${folder%/}-copy.conf"
+    echo "id = $folder" > "${folder%/}-copy/0.conf"
+  done
+done
+
+all_files() { find rides -type f | sed 's/^rides.//' | sort; }
+
+effective_settings > before
+all_files > files_before
+find rides -type d | sort > folders
+"$PROGRAM" rides --prune --write > report
+effective_settings | cmp - before
+find rides -type d | sort | cmp - folders
+all_files | comm -13 - files_before > deleted
+test "$(grep -c -e '-copy.conf$' deleted)" -eq $((4 * ${CITIES:-10}))
+sed '1,/^Deleted files:$/d' report | cmp - deleted
