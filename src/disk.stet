@@ -45,6 +45,18 @@ pub fn save(folder: io.Folder, audited: Audited, files: Files) {
       and create never failed
   }
 
+  // Saving only creates and replaces files.
+  claim never uses files except [
+    files.read,
+    io.Folder.sync_tree,
+    file_changes.save_many,
+    file_changes.SaveBatch.stage,
+    file_changes.with_uncommitted_file_in,
+    file_changes.PendingFile.commit,
+    Disk.write_at,
+    copy_access,
+  ]
+
   // The plan relies on what was read, which a failed run or an editor may not have synced.
   // That's so even if there's nothing left to write.
   folder.sync_tree()
@@ -123,6 +135,18 @@ fn give_if_allowed(draft: OpenFile, user: Int? = none, group: Int? = none) {
 // `needless` has what each file should hold by now. They're all blank, so the deletions may reach
 // the disk in any order, and share one sync.
 pub fn delete(folder: io.Folder, needless: Files) {
+  // Just these files are deleted, and each only if it was found to hold what it should.
+  claim never uses files except [files.read, io.Folder.remove, io.Folder.sync_tree]
+  claim before io.Folder.remove(_, file, _) {
+    last check_unedited(_, checked, text) returned _
+      and checked == file
+      and needless.get(file) == text
+  }
+
+  claim if succeeds {
+    every file, _ in needless { io.Folder.remove(path: file) returned _ }
+  }
+
   for file, expected in needless {
     check_unedited(folder, file, expected)
     folder.remove(file, durable: false)

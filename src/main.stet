@@ -52,6 +52,29 @@ fn run(options: Options) {
 
   claim before report.savings(_, _, is_written) { is_written == (disk.save returned _) }
 
+  // Only needless files are deleted, with both options, and once the audited text is saved.
+  claim if not (options.prune and options.write) { disk.delete never called }
+  claim before disk.delete(_, deleted) {
+    disk.save returned _ and last prune.needless_files returned found and identical(deleted, found)
+  }
+
+  claim before prune.needless_files(given, changed) {
+    last disk.load returned loaded
+      and identical(given, loaded)
+      and last audit.audit returned passed
+      and identical(changed, passed.changed)
+  }
+
+  // The report is told that just those files were deleted, and only once they were.
+  claim disk.delete.calls.size <= 1
+  claim before report.deletions(listed, is_written) {
+    if disk.delete called {
+      is_written and last disk.delete(_, deleted) returned _ and identical(listed, deleted)
+    } else {
+      not is_written or listed.is_empty()
+    }
+  }
+
   path = options.folder.path()
   folder = if options.write { io.Folder.open_to_edit(path) } else { io.Folder.open_to_read(path) }
   _lock = folder.lock(shared: not options.write)
@@ -83,6 +106,7 @@ fn run(options: Options) {
 
 // There's no way to the files that goes around the claims above.
 claim never uses files except [run]
+claim never uses io.Folder.remove except [disk.delete]
 
 const after_failed_save = "Every zone still has its settings. Run hoist again to finish."
 

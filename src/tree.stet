@@ -68,12 +68,26 @@ fn Tree.find_or_add(edit self, name: Str, edit ids: Map<Text, PlaceId>) -> Place
   id
 }
 
+// As us/nyc/jfk.conf is below us.conf and us/nyc.conf.
+pub spec fn is_below(file: Str, parent: Str) -> Bool {
+  any slash in 0..file.size {
+    file[slash] == '/' and parent.bytes == file.bytes[..slash] + extension.bytes
+  }
+}
+
 // For each country's or city's file, even a missing one, the first file below it in byte order.
 pub fn first_files_below(files: Files) -> Map<Text, Text> {
+  claim every parent, file in result { files.has(file) and is_below(file, parent) }
+
   var first = Map<Text, Text>()
   for file in files.keys().sorted_by(name => system.raw_name_bytes(name)) {
+    invariant every parent, below in first { files.has(below) and is_below(below, parent) }
+
     var place: Str = file
     while place.find_last('/') is some(slash) {
+      invariant every parent, below in first { files.has(below) and is_below(below, parent) }
+      invariant file.starts_with(place)
+
       place = place[..slash]
       _ = first.get_or_insert(place + extension, file)
     }
