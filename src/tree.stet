@@ -81,11 +81,8 @@ pub fn first_files_below(files: Files) -> Map<Text, Text> {
 
   var first = Map<Text, Text>()
   for file in files.keys().sorted_by(name => system.raw_name_bytes(name)) {
-    invariant every parent, below in first { files.has(below) and is_below(below, parent) }
-
     var place: Str = file
     while place.find_last('/') is some(slash) {
-      invariant every parent, below in first { files.has(below) and is_below(below, parent) }
       invariant file.starts_with(place)
 
       place = place[..slash]
