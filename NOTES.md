@@ -4,8 +4,8 @@
 `--prune` was asked to delete every country's or city's file that has no setting lines. It keeps two
 kinds, since deleting them would break a rule below.
 - May it delete a file that still has a comment? That would lose the comment, against rule 4.
-- May it delete the file of a city or a country that has no settings file below it? That place counts
-  as a zone, and would be gone along with the settings that it inherits, against rule 1.
+- May it delete the file of a city or a country that has no settings file below it? That place
+  counts as a zone, and would be gone along with the settings that it inherits, against rule 1.
 
 ## Rules that always hold
 1. Every zone has the same settings afterward, and a setting that was unset is still unset.
@@ -70,12 +70,12 @@ kinds, since deleting them would break a rule below.
   With it, the report lists any new unset lines, in byte order of path and then of key. A
   control character, a direction mark or a byte that isn't UTF-8 shows there as U+FFFD.
 - A new line goes at the end of its file. A file that's emptied stays, unless `--prune` deletes it.
-- `--prune` deletes a file just if it ends the run with nothing but blank lines or a byte-order mark,
-  and has a settings file below it. It does so even if the file is read-only. Folders stay.
+- `--prune` deletes a file just if it ends the run with nothing but blank lines or a byte-order
+  mark, and has a settings file below it. It does so even if the file is read-only. Folders stay.
 - `--prune` has no effect on where a line goes, or on the report's count of changed files. Its list
   ends the report, in byte order of path, and shows paths as the list of new unset lines does.
-- The diff shows a deleted file among the changed ones, with `+++ /dev/null` and all of its old lines
-  removed. One of zero bytes is left out.
+- The diff shows a deleted file among the changed ones, with `+++ /dev/null` and all of its old
+  lines removed. One of zero bytes is left out.
 - Files are deleted last, once every line is saved. If one can't be, saving stops with exit code 3.
   A run that stops prints no report, so the blank files that it had already deleted aren't listed.
 - A changed file keeps its permissions and byte-order mark, and ends each line as its first ended.
