@@ -63,3 +63,76 @@ Each of these was seen, and follows README.md or NOTES.md.
   most 5 seconds, and a rewrite at most 23, with four running at once.
 
 Power cuts, and runs by someone who isn't root, weren't tried.
+
+## 2027-01-08, a second review, of 8d71336
+The code is the same, so the bugs and questions above still stand. This one looked elsewhere.
+
+### Bugs, worst first
+**3. A second run, after a price change, turns 277 KB of settings into 916 MB, as a saving.**
+
+    mkdir -p rides/us/nyc
+    for i in $(seq 10000); do echo "fee = 5  # agreed for zone $i" > rides/us/nyc/$i.conf; done
+    hoist rides --write
+    for i in $(seq 6000); do echo 'fee = 6' > rides/us/nyc/$i.conf; done
+    hoist rides --write
+
+- Input: those commands.
+- Right: the tree stays near its size, or else the user is warned first. SPEC.md's aim is fewer
+  repeats, and README.md gives 650 MB of memory for 50,000 zones. Each step follows NOTES.md's rule
+  that a line's comments go to every line that takes over its zones, but no owner would want the sum.
+- Seen: `Saved 2,000 of 6,001 setting lines, changing 10,001 files.` and no warning. Each of the
+  4,000 zones that still pays 5 now has all 10,000 zones' comments, so 16,000 lines became 40 million.
+  The run took 3 GB of memory, and so did the report alone. With 1,000 zones, 27 KB became 8.8 MB.
+  With 50,000, I killed the report when it passed 12 GB, after 10 seconds.
+
+**4. After a disk error or a full quota, a changed file can belong to root, with exit code 0.**
+
+    mkdir -p rides/us/nyc; echo 'fee = 5' > rides/us.conf
+    printf 'fee = 5\ntip = 1\n' > rides/us/nyc/jfk.conf
+    chown 70:80 rides/us/nyc/jfk.conf; chmod 600 rides/us/nyc/jfk.conf    # the service's
+    strace -f -o /dev/null -e inject=fchown:error=EIO:when=2 hoist rides --write
+
+- Input: those commands, as root. strace makes one call fail. `EDQUOT` does the same as `EIO`.
+- Right: saving stops with exit code 3, and jfk.conf is still the service's. README.md says that a
+  failing disk changes no zone, and only lets a file become yours if you may not give it away, which
+  root may. NOTES.md has the same fault stop the saving of a new file.
+- Seen: `Saved 1 of 3 setting lines, changing 1 file.` and exit code 0. jfk.conf is 0:80 and 600, so
+  the service can't read its zone. With `when=1`, the file loses its group instead.
+
+### For the owner to decide
+Each of these was seen. README.md allows the first three, and doesn't mention the others.
+- **Should a pinned secret be copied into a file that anyone can read?** us.conf was 600 and said
+  `token = s3 # @pin`. Three of a city's four zones said `token = demo`. The fourth zone's file,
+  which was 644, gained `token = s3`, and the report doesn't say so.
+- **Should an edit to a file that isn't being replaced stop the run?** us.conf and jfk.conf said
+  `fee = 5`, and us.conf was changed to 6 during `--write`. jfk's line was still deleted, so it now
+  pays 6, and the exit code is 0.
+- **Should a colleague's run take a file from the service?** In a simulation, user 71 changed a file
+  that was 70:81 and 660. It became 71:81, with exit code 0, so a service outside group 81 loses it.
+- **May the service load the tree during `--write`?** A reader that took the city's file once, and
+  then its 3,000 zones, found up to 71 of them with no `fee`, in 6 of 10 runs. The tree was right at
+  each moment, but the line rose between the reads. README.md only warns against editing.
+- **Should a run on the folder above the tree be refused?** This is bug 1's slip the other way round.
+  With only countries and cities, `hoist . --write --prune` lifted `unit = mi` out of the tree into
+  a new ./rides.conf, and deleted rides/us.conf and rides/uk.conf.
+- **Should a read-only file be refused before anything is saved?** In a simulation without root, one
+  stopped the run after the city's line was added, leaving 3 lines where there were 2. Each run then
+  names the file and says "Run hoist again to finish", though that alone never helps.
+- **Should a changed file keep its set-ID and sticky bits?** 2664 became 664. NOTES.md says that a
+  changed file keeps its permissions, and only mentions those bits for a new one.
+
+### What else was tried, and was right
+- About 5,000 random countries of up to 25 cities, with up to 30 zones each, with sparse keys, pins
+  and unset lines. Each was edited and hoisted four times in a row. A separate model checked the
+  zones, pins, comments and fewest lines, and the ties: fewest new unset lines, then fewest new lines.
+- A few huge files, with `--diff`: 100,000 keys, 11 MB lines and blocks of 200,000 comment lines. Also
+  25,000 comments joining 25,000 others. Each took under 2 seconds.
+- The diff piped into `git apply` and `patch` on the same tree, undone by `patch -R`, and piped into
+  a second hoist with `--write`.
+- Latin-1 and UTF-16 text, conflict markers, a folder named nyc.conf, a file named nyc.conf.conf, pins
+  beside no-break spaces or Chinese text, a linked FOLDER, and options such as `--write=false`.
+- A changed file keeps its extended attributes, and a run stops if it can't keep a group that decides
+  who may read. So does a simulated run that can't read a zone.
+- In one run under strace, each file was synced before its rename, and each stage before the next.
+
+Real power cuts weren't tried, and runs by someone who isn't root were only simulated.
