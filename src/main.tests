@@ -873,3 +873,51 @@ test "a run that deletes files takes turns with any other" with scenarios {
   other = each("rides --prune", "rides --write", "rides --prune --write")
   with_sample(prunable(), () => check_concurrent("rides --prune --write", other))
 }
+
+// `file` is below the simulated machine's working folder.
+fn inherits(folder: Str, file: Str) -> CommandResult {
+  problem = "{folder}: it seems to inherit settings from /here/{file}"
+  CommandResult { exit_code: 2, stderr: "hoist: {problem}. Run hoist on the top of the tree.\n" }
+}
+
+fn with_toll(scene: fn()) {
+  files = files_of([
+    ("us.conf", "toll = 9\n"),
+    ("us/nyc/jfk.conf", "fee = 5\n"),
+    ("us/nyc/lga.conf", "fee = 4\n"),
+    ("us/nyc/soho.conf", "fee = 3\n"),
+    ("us/nyc/pier.conf", "unset toll\n"),
+  ])
+
+  with_sample(Sample { files }, () => {
+    write_file("rides.conf", "port = 80\n")
+    scene()
+    expect whole_tree() == files
+  })
+}
+
+test "a run on a country's or a city's folder is refused, with any options" with scenarios {
+  folder = each("rides/us", "rides/us/nyc", "rides/us/nyc/.", "rides/us/nyc/..")
+  with_toll(() => {
+    for options in ["--write", "", "--diff", "--write --diff --unset --prune"] {
+      expect run_command("{folder} {options}") == inherits(folder, "rides/us.conf")
+    }
+
+    expect_report("rides", "Nothing to save in 5 setting lines.")
+  })
+}
+
+test "a country with no file of its own inherits nothing" with scenarios {
+  zones = [("us/nyc/jfk.conf", "fee = 5\n"), ("us/nyc/lga.conf", "fee = 5\n")]
+  with_sample(Sample { files: files_of(zones[..] + [("uk.conf", "fee = 2\n")]) }, () => {
+    write_file("rides.conf", "port = 80\n")
+    expected = """
+      Setting  Before  After  Saved
+      fee           2      1      1
+
+      Would save 1 of 2 setting lines, changing 3 files. Add --write to do it.
+      """
+
+    expect_report("rides/us", expected)
+  })
+}
