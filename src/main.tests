@@ -1,4 +1,5 @@
 // These tests run the real main on a simulated machine.
+import file_details
 import sim
 import server/scenarios { CommandResult, check_concurrent, read_file, run_command, write_file }
 import ./helpers {
@@ -919,5 +920,68 @@ test "a country with no file of its own inherits nothing" with scenarios {
       """
 
     expect_report("rides/us", expected)
+  })
+}
+
+test "a run on any folder inside a tree changes no zone's settings" (seed: u64) with scenarios {
+  set_time_limit(120s)
+  sample = samples.generate(seed)
+  with_sample(sample, () => {
+    var folders = Set<Str>()
+    for zone in sample.zones {
+      if zone.has('/') { folders.extend([zone.cut_last('/').0, zone.cut('/').0]) }
+    }
+
+    for folder in folders {
+      above = [folder, folder.cut('/').0].map(place => "rides/{place}.conf")
+      outcome = run_command("rides/{folder} --write --unset --prune")
+      match above.first_where(file => read_file(file) is not none) {
+        some(nearest) => { expect outcome == inherits("rides/{folder}", nearest) }
+        none => { expect outcome.exit_code == 0 }
+      }
+    }
+
+    expect_sample_kept(sample)
+  })
+}
+
+// Each kind is "file", "link", "folder" or "missing". `depth` is that of the deepest settings file.
+table file_to_name(depth: Int, own_kind: Str, parent_kind: Str) -> Str? {
+  0 or 1 | "file" or "link" | _                => "a/b/c.conf"
+  0      | _                | "file" or "link" => "a/b.conf"
+  _      | _                | _                => none
+}
+
+test "only its depth and the files above where it really is get a folder refused" with scenarios {
+  set_time_limit(120s)
+  kinds = ["file", "link", "folder", "missing"]
+  (depth, own_kind, parent_kind) = (each(0..3), each(kinds), each(kinds))
+  scenarios.run(main, autostart: false, () => {
+    for file in ["{"d/".repeat(depth)}e.conf", "f.conf", ".git/g/h.conf", "docs/old/README"] {
+      write_file("a/b/c/{file}", "")
+    }
+
+    for unrelated in ["a.conf", "a/b/other.conf", "links.conf", "links/c.conf"] {
+      write_file(unrelated, "")
+    }
+
+    scenarios.main_host().run_function(() => {
+      here = io.Folder.open_to_edit(".")
+      file_details.make_symlink_below(here, "links/c", "../a/b/c")
+      for (name, kind) in [("a/b/c.conf", own_kind), ("a/b.conf", parent_kind)] {
+        if kind == "file" { here.save(name, "") }
+        if kind == "folder" { here.make_folders(name) }
+        if kind == "link" {
+          file_details.make_symlink_below(here, name, "{"../".repeat(name.count("/"))}a.conf")
+        }
+      }
+    })
+
+    for folder in ["a/b/c", "a/b/c/", "a/b/c/.", "a/b/c/docs/..", "/here/a/b/c", "links/c"] {
+      expect run_command(folder) == match file_to_name(depth, own_kind, parent_kind) {
+        some(file) => inherits(folder, file)
+        none => CommandResult { stdout: "Nothing to save in 0 setting lines.\n" }
+      }
+    }
   })
 }
