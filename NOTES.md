@@ -25,6 +25,7 @@ kinds, since deleting them would break a rule below.
 12. A zone that left a setting unset never gets a value for it, even if the run is killed halfway.
 13. No file is deleted without both `--prune` and `--write`.
 14. The files that the report says were deleted are just the files that were deleted.
+15. A refused run changes no file, and prints no report or diff.
 
 ## Other rules
 - The files have the format that README.md gives. Only `key = value` and `unset key` lines count as
@@ -87,6 +88,9 @@ kinds, since deleting them would break a rule below.
 - A disk error or a full quota while a new file is given its owner or group stops the saving.
 - Hidden names, and files that don't end in `.conf`, are ignored. Symbolic links are refused, and so
   are `.conf` files below the zones' level.
+- Beside FOLDER or its parent, a link with the name of its file counts as that file, wherever it
+  leads, and a folder doesn't. The file is named by its full path. If hoist can't look there, it
+  stops with exit code 2.
 - If a file is found to have been edited since it was read, saving stops there. Editors take no
   lock, so an edit in the moment before the file is replaced or deleted can still be lost.
 - An interrupted run may leave more lines than it found, until the next run. It may also leave an

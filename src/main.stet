@@ -22,7 +22,11 @@ data Options {
 
 Options is cli.Cli { folder as "FOLDER" }
 
-type Failure = no_files(folder: Text) | not_saved(io.Error) | not_printed(io.Error)
+type Failure =
+  | no_files(folder: Text)
+  | inherits(folder: Text, file: Text)
+  | not_saved(io.Error)
+  | not_printed(io.Error)
 
 fn run(options: Options) {
   // Nothing is saved without --write, or before the files were parsed and the plan was audited.
@@ -35,6 +39,10 @@ fn run(options: Options) {
     disk.save,
     disk.delete,
   ]
+
+  // Nothing is saved or printed for a folder that was found to inherit settings.
+  claim before disk.save(_, _, _) { last disk.inherited_file returned none }
+  claim before io.with_stdout(_) { last disk.inherited_file returned none }
 
   // The plan is audited against the files that were read.
   claim before audit.audit(given, _, _, _) {
@@ -80,6 +88,7 @@ fn run(options: Options) {
   _lock = folder.lock(shared: not options.write)
   files = disk.load(folder)
   if files.is_empty() { fail Failure.no_files(folder.name) }
+  if disk.inherited_file(path, files) is some(file) { fail Failure.inherits(folder.name, file) }
 
   Plan { waves, tallies, missed_lines } = plan.for_files(files, options.unset)
   audited = audit.audit(files, waves, tallies, options.unset)
@@ -108,6 +117,7 @@ fn run(options: Options) {
 claim never uses files except [run]
 claim never uses io.Folder.remove except [disk.delete]
 
+const run_on_top = "Run hoist on the top of the tree."
 const after_failed_save = "Every zone still has its settings. Run hoist again to finish."
 
 fn main() -> u8 {
@@ -117,6 +127,8 @@ fn main() -> u8 {
       BadFile(bad) => stop(1, bad.message())
       io.Error(e) => stop(2, e.unquoted())
       Failure(:no_files(folder)) => stop(2, "{folder}: there are no {tree.extension} files")
+      Failure(:inherits(folder, file)) =>
+        stop(2, "{folder}: it seems to inherit settings from {file}. {run_on_top}")
       Failure(:not_saved(e)) => stop(3, "{e.unquoted()}. {after_failed_save}")
       GroupRefused(refused) => stop(3, "{refused.message()}. {after_failed_save}")
       Failure(:not_printed(e)) => stop(3, "the report is incomplete: {e.unquoted()}")

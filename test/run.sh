@@ -34,6 +34,20 @@ expect_exit 2 "$PROGRAM" rides
 expect_text err 'rides/pipe.conf'
 rm rides/pipe.conf
 
+# A folder inside the tree is refused, however it's reached.
+touch rides/us.conf
+ln -s rides/us/nyc linked
+expect_exit 2 "$PROGRAM" linked --write
+expect_text err 'rides/us.conf. Run hoist on the top of the tree.'
+expect_exit 2 sh -c 'cd linked && "$PROGRAM" . --write'
+expect_text err 'rides/us.conf. Run hoist on the top of the tree.'
+rm rides/us.conf
+
+# This folder's name is too long for it to have a file beside it.
+longest=$(printf '%0255d' 0)
+cp -R rides/us "$longest"
+expect_exit 0 "$PROGRAM" "$longest"
+
 access_of() { ls -ln "$1" | awk '{ print substr($1, 1, 10), $3, $4 }'; }
 
 # A changed file keeps its mode, owner and group, and a new one takes them from its pattern.
