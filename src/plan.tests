@@ -1,8 +1,9 @@
 // Holds the text that would be written for generated trees against each rule.
 import random
+import system
 import ./helpers { expect_zone_kept, lines_of, model_file, pinned_lines, unset_keys }
 import ./samples { Sample, countries, generate, keys }
-import ./tree { Files }
+import ./tree { BadFile, Files }
 
 const seed_count = 1000
 
@@ -188,4 +189,72 @@ test "a second run has nothing to do" {
 
 test "the samples include trees that need every wave" {
   expect any seed in 0..seed_count { waves_for(generate(u64(seed))).size == order.size }
+}
+
+// Wide cities, in which about 20 zones rely on the lines above them and a few more disagree. Each
+// parent's line has one comment, which names its file and its key.
+fn wide_tree(edit rng: random.Rng) -> Files {
+  var files: Files = Map()
+  for country in ["é", system.decode_file_name([0x80])[..], "c", "c-d"] {
+    if rng.below(2) == 0 { continue }
+
+    for place in ["{country}/t", "{country}/t-u", "{country}"] {
+      edit text = files.get_or_insert("{place}.conf", "# loose\n\n".repeat(rng.below(2)))
+      for key in if rng.below(2) == 0 { keys } else { keys.reversed() } {
+        line = if rng.below(4) == 0 { "unset {key}" } else { "{key} = 5" }
+        pin = if rng.below(6) == 0 { " # @pin" } else { "" }
+        if rng.below(2) == 0 { text.add("# <{place}.conf {key}>\n{line}{pin}\n") }
+      }
+    }
+
+    for city in ["{country}/t", "{country}/t-u"] {
+      heirs = [10, 11, 20, 21][rng.below(4)]
+      for n in 0..heirs {
+        files["{city}/a{n}.conf"] = if rng.below(20) == 0 { "fee = 5" } else { "" }
+      }
+
+      for n in 0..heirs + rng.below(4) { files["{city}/b{n}.conf"] = "fee = 6\nfee.max = 6\n" }
+    }
+  }
+
+  files
+}
+
+test "a run is refused just if over 20 comment lines would reach over 20 other lines" {
+  set_time_limit(120s)
+  may_unset = each(false, true)
+  var rng = random.new(1), refusals = 0
+  for _ in 0..200 {
+    // How long a comment is has no bearing on where it goes, so the short ones show the way.
+    short = wide_tree(edit rng)
+    after = hoisted(Sample { files: short, may_unset })
+    var files = copy short, too_long = List<(Text, Int)>()
+    for name in short.keys().sorted_by(file => system.raw_name_bytes(file)) {
+      var lines = List<Str>()
+      for line in short[name].lines() {
+        length = if line.starts_with("# <") { [1, 20, 21, 30][rng.below(4)] } else { 1 }
+        lines.grow_by(length, line)
+        if length > 20
+            and after.count((other, text) => other != name and text.contains(line)) > 20 {
+          too_long.push((name, lines.size + 1))
+        }
+      }
+
+      files[name] = lines.join("\n")
+    }
+
+    if too_long.first() is some((file, line_number)) {
+      refusals += 1
+      _ = for_files(files, may_unset) catch BadFile(bad) {
+        expect bad.message().starts_with("{file}:{line_number}: this setting has more than 20")
+        continue
+      }
+
+      panic("{file}:{line_number} wasn't refused")
+    }
+
+    expect for_files(files, may_unset).tallies == for_files(short, may_unset).tallies
+  }
+
+  expect 50 < refusals < 150
 }

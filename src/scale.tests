@@ -4,7 +4,7 @@ import tasks
 import ./audit
 import ./hoist { Tally }
 import ./plan
-import ./tree { Files }
+import ./tree { BadFile, Files }
 
 const large = 20_000
 
@@ -56,4 +56,14 @@ test "so is deleting many needless unset lines from above many zones" {
   }
 
   expect audited_tallies(files).values() == List.filled(large, Tally { before: 3, after: 1 })
+}
+
+test "so is refusing to give each of many zones all of their gathered comments" {
+  set_time_limit(60s)
+  var files: Files = Map()
+  for n in 0..large { files["c/t/{n}.conf"] = "fee = 5  # agreed for zone {n}\n" }
+  for wave in plan.for_files(files).waves { plan.apply(wave, edit files) }
+  for n in 0..large * 3 / 5 { files["c/t/{n}.conf"] = "fee = 6\n" }
+
+  expect audited_tallies(files) fails BadFile(_)
 }
