@@ -62,6 +62,8 @@ kinds, since deleting them would break a rule below.
 - A zone that has an unpinned copy of a line still counts as using that line. So if the line is
   deleted, its comments follow the zone.
 - A pinned line's comments aren't copied, though others may arrive above it.
+- For the limit on copying comments, a line that already has them all isn't given them. Of several
+  lines that are over the limit, the first is named, by byte order of path and then by line.
 - A line that no zone uses is deleted. Its comments stay, with a note that quotes the line. The
   note is also left if its value has a `#`, which may have been meant to start a comment.
 - An unpinned unset line that isn't needed is deleted. If a zone that used it then has no line for

@@ -18,6 +18,19 @@ pub type Item = setting(Setting) | loose(Str)
 
 pub data Document { items: List<Item> = [], newline: Str = "\n", has_byte_order_mark: Bool = false }
 
+// The number of the first line that states one of `keys`.
+pub fn Document.first_line_of(self, keys: Set<Text>) -> Int? {
+  var line_number = 0
+  for item in @items {
+    line_number += 1
+    :setting(setting) = item else continue
+    line_number += setting.comments.size
+    if keys.has(setting.key) { return line_number }
+  }
+
+  none
+}
+
 pub table Mistake | message: Str {
   no_equals       | "expected `key = value`, a comment or a blank line"
   bad_key         | "a key is made of letters, digits, `_`, `-` and `.`"

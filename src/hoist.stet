@@ -1,10 +1,11 @@
 // Rearranges every setting in a tree, and works out the edits that each file needs.
+import system
 import ./document { Setting }
 import ./edits { Edits, with_comments_of }
 import ./layout { Layout, Line, Value }
 import ./outline { Outline, outline }
 import ./rearrange { rearranged, shorter_with_unsets }
-import ./tree { PlaceId, Tree }
+import ./tree { BadFile, PlaceId, Tree, max_comment_copies, max_comment_lines }
 
 // How many lines state a setting, in the whole tree.
 pub data Tally { before: Int = 0, after: Int = 0 }
@@ -13,7 +14,8 @@ pub data Tally { before: Int = 0, after: Int = 0 }
 pub data Hoisting {
   edits: List<Edits>,
   tallies: Map<Text, Tally> = Map(),
-  missed_lines: Int = 0,  // how many more lines new unset lines would save
+  missed_lines: Int = 0,                        // how many more lines new unset lines would save
+  overcopied: Map<PlaceId, Set<Text>> = Map(),  // the keys whose comments would multiply
 }
 
 // The lines that state one setting in one country.
@@ -28,6 +30,14 @@ pub fn hoist(tree: Tree, may_unset: Bool = false) -> Hoisting {
     for key, lines in by_key {
       hoisting.add_setting(key, outline(tree, country, lines), lines, may_unset)
     }
+  }
+
+  first = hoisting.overcopied.keys().min_by(id => system.raw_name_bytes(tree.places[id].file))
+  if first is some(id) {
+    place = tree.places[id]
+    line_number = place.document.first_line_of(hoisting.overcopied[id])
+      else panic("these keys came from this file")
+    fail BadFile.too_many_comments(place.file, line_number)
   }
 
   hoisting
@@ -52,7 +62,10 @@ fn Hoisting.add_setting(edit self, key: Str, country: Outline, lines: Lines, may
   if now != was {
     var handover = Handover {}
     handover.follow(country, was, now, Suppliers {})
-    handover.add_edits(key, lines, edit @edits)
+
+    // This comes before any comment is copied, since the copies may not fit in memory.
+    for id in handover.overcopied(lines) { @overcopied.get_or_insert(id, Set()).add(key) }
+    if @overcopied.is_empty() { handover.add_edits(key, lines, edit @edits) }
   }
 
   line_count = now.line_count()
@@ -117,6 +130,36 @@ fn Handover.follow(edit self, part: Outline, was: Layout, now: Layout, above: Su
       none => @stranded.extend(suppliers.was)
     }
   }
+}
+
+// The old lines that have too many comments for the number of lines that would gain them.
+fn Handover.overcopied(self, lines: Lines) -> List<PlaceId> {
+  var heirs = Map<PlaceId, List<PlaceId>>()
+  for id, setting in lines {
+    if setting.comments.size > max_comment_lines and not setting.is_pinned { heirs[id] = [] }
+  }
+
+  for heir, sources in @sources {
+    for source in sources {
+      if source != heir and edit heirs.get(source) is some(found) { found.push(heir) }
+    }
+  }
+
+  heirs.keys().filter(source => @too_many_gain(lines[source], heirs[source], lines))
+}
+
+// A line that stays gains nothing if it has the comments already.
+fn Handover.too_many_gain(self, source: Setting, heirs: [PlaceId], lines: Lines) -> Bool {
+  if heirs.size <= max_comment_copies { return false }
+
+  donors = [source]
+  var copies = 0
+  for id in heirs {
+    if not @kept.has(id) or with_comments_of(lines[id], donors) != lines[id] { copies += 1 }
+    if copies > max_comment_copies { return true }
+  }
+
+  false
 }
 
 fn Handover.add_edits(self, key: Str, lines: Lines, edit edits: List<Edits>) {

@@ -157,6 +157,17 @@ test "quoted values that differ after a # aren't merged, whatever other quotes t
   expect_hoist([("c/t/a.conf", line), ("c/t/b.conf", line.replace("4", "7"))], [])
 }
 
+test "a line that stays only counts toward the limit on copies if it gains a comment" {
+  explained = "{"# why\n".repeat(21)}fee = 5\n"
+  var files = files_of([("c/t.conf", explained[..])])
+  for n in 0..21 { files["c/t/a{n}.conf"] = "fee = 5\n" }
+  for n in 0..30 { files["c/t/b{n}.conf"] = "fee = 6\n" }
+  expect hoist(tree.parse(files)) fails BadFile.too_many_comments("c/t.conf", 22)
+
+  files["c/t/a0.conf"] = explained
+  expect hoist(tree.parse(files)).tallies.get("fee") == Tally { before: 52, after: 22 }
+}
+
 test "tallies add up over the countries" {
   files = files_of([("c.conf", "fee = 3"), ("c/t.conf", "fee = 3"), ("d.conf", "fee = 4\nid = 1")])
   tallies = hoist(tree.parse(files)).tallies

@@ -65,5 +65,5 @@ test "so is refusing to give each of many zones all of their gathered comments" 
   for wave in plan.for_files(files).waves { plan.apply(wave, edit files) }
   for n in 0..large * 3 / 5 { files["c/t/{n}.conf"] = "fee = 6\n" }
 
-  expect audited_tallies(files) fails BadFile(_)
+  expect audited_tallies(files) fails BadFile.too_many_comments("c/t.conf", large)
 }
