@@ -83,3 +83,30 @@ test "set-ID and sticky bits aren't copied" {
   hoist_rides()
   expect access_of("us/nyc.conf") == Access { user: 70, group: 80, mode: 0o750 }
 }
+
+test "whichever call the disk fails, no file is left with another owner, group or mode" {
+  set_time_limit(120s)
+  access = Access { user: 70, group: 80, mode: each(0o600, 0o640, 0o664) }
+  var calls_before_failure = 0
+  loop {
+    // This run changes a country's file and two zones', and creates a city's.
+    io.remove_tree("rides")
+    Fs.write_file("rides/us.conf", "unit = mi\n")
+    for zone in ["jfk", "lga"] {
+      Fs.write_file("rides/us/nyc/{zone}.conf", "unit = mi # why\nfee = 5\n")
+    }
+
+    for file in ["us.conf", "us/nyc/jfk.conf", "us/nyc/lga.conf"] { set_access(file, access) }
+
+    Fs.failing_calls = [calls_before_failure]
+    hoist_rides() catch _ {}
+    if not Fs.failing_calls.is_empty() { break }
+
+    for file, _ in load(io.Folder.open_to_read("rides")) { expect access_of(file) == access }
+    calls_before_failure += 1
+  }
+
+  // The last run ended before its fault was due.
+  Fs.failing_calls = []
+  expect access_of("us/nyc.conf") == access and io.read_text("rides/us/nyc/lga.conf") == ""
+}
