@@ -26,6 +26,7 @@ kinds, since deleting them would break a rule below.
 13. No file is deleted without both `--prune` and `--write`.
 14. The files that the report says were deleted are just the files that were deleted.
 15. A refused run changes no file, and prints no report or diff.
+16. A disk error or a full quota never leaves a file with another owner, group or mode.
 
 ## Other rules
 - The files have the format that README.md gives. Only `key = value` and `unset key` lines count as
@@ -87,7 +88,8 @@ kinds, since deleting them would break a rule below.
 - A pattern's group is taken to decide who may read if the pattern has an ACL, or lets just one of
   its group and everyone else read, as 640 and 604 do. Otherwise a new file that can't have that
   group still gets the whole mode. So with 664, the group that it was created in may write it.
-- A disk error or a full quota while a new file is given its owner or group stops the saving.
+- A disk error or a full quota while a new or changed file is given its owner, group or mode stops
+  the saving with exit code 3, before that file is created or replaced.
 - Hidden names, and files that don't end in `.conf`, are ignored. Symbolic links are refused, and so
   are `.conf` files below the zones' level.
 - Beside FOLDER or its parent, a link with the name of its file counts as that file, wherever it

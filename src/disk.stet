@@ -2,7 +2,8 @@
 import file_changes
 import file_details
 import io
-import system { OpenFile }
+import system { FsError, OpenFile, Overwrite }
+import unix { Metadata }
 import ./audit { Audited }
 import ./plan { Write }
 import ./tree { Files, extension }
@@ -106,9 +107,57 @@ pub fn save(folder: io.Folder, audited: Audited, files: Files) {
 fn stage(folder: io.Folder, write: Write, expected: Str, edit batch: file_changes.SaveBatch) {
   check_unedited(folder, write.file, expected)
   folder.with_parent(write.file, (parent, name) => {
-    batch.stage(parent, name, file_changes.SaveOptions {}, add => add(write.text))
+    original = file_details.metadata_in(parent, name) else fail parent.error(name, :changed)
+
+    // Stet warns that the other file ports go around this provider. They make no drafts.
+    with Disk = CheckedDrafts { original } {
+      batch.stage(parent, name, file_changes.SaveOptions {}, add => add(write.text))
+    }
   })
 }
+
+// Disk.draft gives a draft the original's owner, group and mode, but passes over any error in that.
+// A batch doesn't show its drafts, so this checks each one on its way there. Saving files one by
+// one would show them, but costs two syncs for each.
+type CheckedDrafts { original: Metadata }
+
+CheckedDrafts is Disk {
+  forward open, open_like, open_to_change, open_above, save_target, draft_in_turn, draft_like
+  forward create_to_replace, publish, copy_range, read_at, read_at_yielding, write_at, sync
+  forward sync_yielding, resize, reserve, truncate_and_reopen, size, stat_file, lock, is_locked
+  forward sync_parent, unlink, keep_open, free_space, close, real_path
+
+  fn draft(self, folder: OpenFile, name: [u8], overwrite: Overwrite, mode: Int?) -> Disk.draft {
+    // No draft is handed on unless it passed the check.
+    claim if result is :ok(_) { has_all_allowed_access returned true }
+
+    answer = Disk.draft(folder, name, overwrite, mode)
+    :ok(draft) = answer else return answer
+    reason = {
+      if has_all_allowed_access(draft, @original) { return answer }
+      FsError.other
+    } catch e {
+      e.reason
+    }
+
+    _ = Disk.unlink(draft)  // If this fails too, the next save removes the draft.
+    :failed(reason)
+  }
+}
+
+// A draft may only lack what this user isn't allowed to give it. So if another try changes it, the
+// first one met a disk error or a full quota.
+fn has_all_allowed_access(draft: OpenFile, original: Metadata) -> Bool {
+  given = owners_and_mode(file_details.metadata_of(draft))
+  if given == owners_and_mode(original) { return true }
+
+  give_if_allowed(draft, group: original.group)
+  give_if_allowed(draft, user: original.user)
+  give_if_allowed(draft, mode: original.mode & 0o777)
+  owners_and_mode(file_details.metadata_of(draft)) == given
+}
+
+fn owners_and_mode(file: Metadata) -> (Int, Int, Int) { (file.user, file.group, file.mode & 0o777) }
 
 // Editors don't take the folder's lock.
 fn check_unedited(folder: io.Folder, file: Str, expected: Str) {
@@ -155,8 +204,8 @@ fn copy_access(pattern: io.File, draft: OpenFile) -> Bool {
 }
 
 // In a container, an id from outside it is :invalid.
-fn give_if_allowed(draft: OpenFile, user: Int? = none, group: Int? = none) {
-  file_details.set_metadata(draft, user: user, group: group) catch io.Error {
+fn give_if_allowed(draft: OpenFile, user: Int? = none, group: Int? = none, mode: Int? = none) {
+  file_details.set_metadata(draft, mode: mode, user: user, group: group) catch io.Error {
     reason: :denied | :invalid | :unsupported,
     ..,
   } {}

@@ -382,6 +382,20 @@ test "a new file that can't be given away stays with whoever ran hoist" with sce
   })
 }
 
+test "so does a changed one, which keeps its mode" with scenarios {
+  access = each(Access { ..colleague(0o660), user: service(0).user }, service(0o666))
+  with_colleague(colleague(0o600), () => {
+    scenarios.main_host().edit_disk(machine => { machine.user = 0 })
+    write_with("us/nyc/jfk.conf", "fee = 5\ntip = 1\n", access)
+    scenarios.main_host().edit_disk(machine => { machine.user = colleague(0).user })
+
+    outcome = run_command("rides --write")
+    expect outcome.exit_code == 0 and outcome.stderr == ""
+    expect read_file("rides/us/nyc/jfk.conf") == "tip = 1\n"
+    expect access_of("us/nyc/jfk.conf") == colleague(access.mode)
+  })
+}
+
 test "without its group, a file is created just if the same people can read it" with scenarios {
   (for_group, for_others) = (each(0..8), each(0..8))
   mode = 0o600 + 8 * for_group + for_others
