@@ -1046,3 +1046,24 @@ test "one comment line fewer, one heir fewer or a blank line lets the run go on"
     expect_report("rides --write", expected)
   })
 }
+
+test "a comment or a pin is found after José's apostrophe" with scenarios {
+  files = files_of([
+    ("us/nyc/jfk.conf", "m = José's corner # why\n"),
+    ("us/nyc/lga.conf", "m = José's corner\n"),
+    ("us/nyc/soho.conf", "m = José's corner # @pin\n"),
+  ])
+
+  with_sample(Sample { files }, () => {
+    expected = """
+      Setting  Before  After  Saved
+      m             3      2      1
+
+      Saved 1 of 3 setting lines, changing 3 files.
+      """
+
+    expect_report("rides --write", expected)
+    expect read_file("rides/us/nyc.conf") == files["us/nyc/jfk.conf"]
+    expect read_file("rides/us/nyc/soho.conf") == files["us/nyc/soho.conf"]
+  })
+}
