@@ -1,3 +1,5 @@
+import random
+
 fn last_setting(text: Str) -> Setting {
   some(:setting(setting)) = parse(text).items.last() else panic("it doesn't end with a setting")
   setting
@@ -159,5 +161,22 @@ test "an unset line needs the lower-case word and exactly one key, which has no 
 
   for text in ["unset a\na = 1", "a = 1\nunset a", "unset a\nunset a"] {
     expect parse(text) fails SyntaxError { line_number: 2, mistake: :repeated_key }
+  }
+}
+
+// How many characters the value has and whether it's pinned, or none if the line is refused.
+fn reading_of(line: Str) -> (Int?, Bool)? {
+  setting = last_setting(line) catch _ { return none }
+  (setting.value?.char_count(), setting.is_pinned)
+}
+
+test "an apostrophe after any character outside ASCII is read as one after a letter" (seed: u64) {
+  var rng = random.new(seed)
+  pieces = ["X'", "X's", " ", "a", "'", `"`, `\`, " # ", "#", " # @pin "]
+  for _ in 0..100 {
+    line = "m = " + List.filled_by(rng.below(8), _ => pieces[rng.below(pieces.size)]).join("")
+    code = 0x80 + rng.below([0x80, 0x780, 0x10_ff80][rng.below(3)])
+    other = Char.of(u32(code)) else continue
+    expect reading_of(line.replace("X", "{other}")) == reading_of(line)
   }
 }
