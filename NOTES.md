@@ -50,6 +50,8 @@ kinds, since deleting them would break a rule below.
   So `#ff0000` and `Gate #4` are values. Straight after the `=`, no space is needed before the `#`.
 - Only `"` and `'` are quotes. If they don't pair up, so that the `#` may be inside them, all the
   rest of the line is the value, as in `'driver's gate # 4'` and `"a" # 5" wide`.
+- An apostrophe after a letter, a digit or any character outside ASCII opens no quote. So
+  `José's corner # why` has a comment, and so has `«'Gate # 4'»`.
 - A pin is the word `@pin` or `@pinned`, in either case. One that would miss its line is refused: a
   comment that starts with it but isn't directly above a setting, or one after a `#` in a value, as
   in `fee = 1 #keep @pin` or `size = 5" # @pin`. A value that's wholly inside one pair of double

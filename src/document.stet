@@ -235,7 +235,7 @@ fn comment_start(text: Str) -> Int {
       is_escaped = not is_escaped
     } else if open_quote is some(quote) {
       if byte == quote { open_quote = none }
-    } else if byte == '"' or (byte == '\'' and not is_alphanumeric(previous)) {
+    } else if byte == '"' or (byte == '\'' and not is_in_word(previous)) {
       open_quote = byte
     } else if byte == '#' and previous.is_space() {
       if text.get(at + 1)?.is_space() == true or starts_with_pin(text[at + 1..]) {
