@@ -1067,3 +1067,12 @@ test "a comment or a pin is found after José's apostrophe" with scenarios {
     expect read_file("rides/us/nyc/soho.conf") == files["us/nyc/soho.conf"]
   })
 }
+
+test "--diff names a file that isn't UTF-8 by its real bytes" with scenarios {
+  name = "br/s{system.decode_file_name([0xe3])}o.conf"
+  files = files_of([("br.conf", "unit = km\n"), (name[..], "unit = km\n")])
+  with_sample(Sample { files }, () => {
+    expect run_command("rides --diff").stdout.lines()[..2]
+      == [`--- "a/br/s\343o.conf"`, `+++ "b/br/s\343o.conf"`]
+  })
+}
