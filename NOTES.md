@@ -82,7 +82,8 @@ kinds, since deleting them would break a rule below.
   ends the report, in byte order of path, and shows paths as the list of new unset lines does.
 - The diff shows a deleted file among the changed ones, with `+++ /dev/null` and all of its old
   lines removed. One of zero bytes is left out.
-- Files are deleted last, once every line is saved. If one can't be, saving stops with exit code 3.
+- The diff quotes an unusual name as C does, with a byte that isn't UTF-8 in octal.
+, once every line is saved. If one can't be, saving stops with exit code 3.
   A run that stops prints no report, so the blank files that it had already deleted aren't listed.
 - A changed file keeps its permissions and byte-order mark, and ends each line as its first ended.
 - A new file has its pattern's ACL, and not its folder's default one. It gets no set-ID or sticky

@@ -95,8 +95,9 @@ pub fn changes(files: Files, changed: Files, deleted: Files) -> List<u8> {
 fn header_name(name: Str) -> Text {
   var escaped = ""
   for char in name.chars {
-    if char < ' ' or char is '"' | '\\' {
-      escaped.add("\\{Int(char).to_radix(8, 3)}")
+    // In a name, each byte that isn't UTF-8 has a character of its own that stands for it.
+    if system.raw_name_bytes("{char}") is [byte] and byte is 0..=0x1f | '"' | '\\' | 0x80..=0xff {
+      escaped.add("\\{Int(byte).to_radix(8, 3)}")
     } else {
       escaped.push_char(char)
     }
