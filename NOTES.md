@@ -1,11 +1,7 @@
 # Notes
 
 ## Open questions
-`--prune` was asked to delete every country's or city's file that has no setting lines. It keeps two
-kinds, since deleting them would break a rule below.
-- May it delete a file that still has a comment? That would lose the comment, against rule 4.
-- May it delete the file of a city or a country that has no settings file below it? That place
-  counts as a zone, and would be gone along with the settings that it inherits, against rule 1.
+None.
 
 ## Rules that always hold
 1. Every zone has the same settings afterward, and a setting that was unset is still unset.
@@ -85,7 +81,8 @@ kinds, since deleting them would break a rule below.
 - The diff quotes an unusual name as C does, with a byte that isn't UTF-8 in octal.
 , once every line is saved. If one can't be, saving stops with exit code 3.
   A run that stops prints no report, so the blank files that it had already deleted aren't listed.
-- A changed file keeps its permissions and byte-order mark, and ends each line as its first ended.
+- A changed file keeps its byte-order mark, and its permissions apart from set-ID and sticky bits.
+  It ends each line as its first ended.
 - A new file has its pattern's ACL, and not its folder's default one. It gets no set-ID or sticky
   bit, and no other extended attribute.
 - A pattern's group is taken to decide who may read if the pattern has an ACL, or lets just one of
