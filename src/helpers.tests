@@ -128,7 +128,7 @@ pub fn expect_unsets_explained(before: Files, after: Files, zone: Str) {
   }
 }
 
-// Rules 1, 4 and 12, as one zone sees them. These hold at every moment of a run.
+// Rules 1 and 4 of NOTES.md, as one zone sees them. These hold at every moment of a run.
 pub fn expect_zone_kept(before: Files, after: Files, zone: Str) {
   (was, now) = (model_lines(before, zone), model_lines(after, zone))
   for key, lines in now { expect was.has(key) or lines[0].value is none }
