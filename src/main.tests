@@ -8,6 +8,17 @@ import ./helpers {
 import ./samples { Sample }
 import ./tree { Files }
 
+// Runs `scene` on a machine that has hoist, and no files yet.
+fn with_machine(scene: fn()) { scenarios.run(main, autostart: false, () => scene()) }
+
+// Runs `scene` on a machine that has `files` in the folder `rides`.
+fn with_tree(files: Files, scene: fn()) {
+  with_machine(() => {
+    for name, text in files { write_file("rides/{name}", text) }
+    scene()
+  })
+}
+
 // Hoisting these changes the city's fee, which needs an override, and creates the country's file.
 fn given() -> Files {
   files_of([
@@ -17,13 +28,6 @@ fn given() -> Files {
     ("us/nyc/soho.conf", "unit = mi\n"),
     ("us/sf/sfo.conf", "unit = mi\n"),
   ])
-}
-
-fn with_tool(scene: fn()) {
-  scenarios.run(main, autostart: false, () => {
-    for name, text in given() { write_file("rides/{name}", text) }
-    scene()
-  })
 }
 
 fn on_disk() -> Files {
@@ -42,7 +46,7 @@ const savings_table = """
   """
 
 test "the report shows what would be saved, and nothing is written" with scenarios {
-  with_tool(() => {
+  with_tree(given(), () => {
     write_file("rides/.git/broken.conf", "hidden")
     write_file("rides/us/README", "not a settings file")
     ending = "Would save 3 of 7 setting lines, changing 6 files. Add --write to do it."
@@ -57,7 +61,7 @@ fn expect_refusal(arguments: Str, exit_code: Int, message: Str) {
 }
 
 test "a file that isn't understood stops the run" with scenarios {
-  with_tool(() => {
+  with_tree(given(), () => {
     write_file("rides/z.conf", "a = 1\na = 2\n")
     expect_refusal("rides --write", 1, "z.conf:2: this key is already set in this file")
     write_file("rides/a/b/c/d.conf", "")
@@ -70,7 +74,7 @@ test "a file that isn't understood stops the run" with scenarios {
 test "a pin that a quote hides stops the run, and its line stays in both zones" with scenarios {
   line = each(`s = "x" #keep @pin`, `s = "x"# @pin`, `s = 5" # @pin`)
   zones = ["rides/c/t/a.conf", "rides/c/t/b.conf"]
-  with_tool(() => {
+  with_tree(given(), () => {
     for zone in zones { write_file(zone, line) }
     advice = "put it in a comment directly above the line"
     expect_refusal("rides --write", 1, "c/t/a.conf:1: this @pin is part of the value: {advice}")
@@ -80,7 +84,7 @@ test "a pin that a quote hides stops the run, and its line stays in both zones" 
 }
 
 test "a missing or empty tree is an error" with scenarios {
-  with_tool(() => {
+  with_tree(given(), () => {
     write_file("other/README", "")
     expect_refusal("other", 2, "other: there are no .conf files")
     expect_refusal("nowhere", 2, "nowhere: no such file or folder")
@@ -90,7 +94,7 @@ test "a missing or empty tree is an error" with scenarios {
 const nothing_left = CommandResult { stdout: "Nothing to save in 4 setting lines.\n" }
 
 test "--write changes the files, and then there's nothing left to save" with scenarios {
-  with_tool(() => {
+  with_tree(given(), () => {
     ending = "Saved 3 of 7 setting lines, changing 6 files."
     expect run_command("rides --write") == CommandResult { stdout: "{savings_table}\n\n{ending}\n" }
     expect on_disk() == files_of([
@@ -117,7 +121,7 @@ fn expect_nothing_lost() {
 
 test "a kill, a power cut or a bad disk changes no zone, and the next run finishes" with scenarios {
   set_time_limit(120s)
-  with_tool(() => {
+  with_tree(given(), () => {
     first = simulate(() => run_command("rides --write"))
     expect_nothing_lost()
     if first.exit_code != 0 { expect run_command("rides --write").exit_code == 0 }
@@ -128,12 +132,15 @@ test "a kill, a power cut or a bad disk changes no zone, and the next run finish
 
 test "two runs at once act as if one ran after the other" with scenarios {
   set_time_limit(120s)
-  with_tool(() => check_concurrent(each("rides", "rides --write"), each("rides", "rides --write")))
+  with_tree(
+    given(),
+    () => check_concurrent(each("rides", "rides --write"), each("rides", "rides --write")),
+  )
 }
 
 test "a file that's edited or created after the tree was read isn't overwritten" with scenarios {
   name = each("rides/us/nyc/lga.conf", "rides/us.conf")
-  with_tool(() => {
+  with_tree(given(), () => {
     scenarios.set_disk_fault(:slow(1s))
     process = scenarios.start_command("rides --write")
     scenarios.wait_for(10m, () => on_disk() != given())
@@ -144,7 +151,7 @@ test "a file that's edited or created after the tree was read isn't overwritten"
 }
 
 test "--diff shows each change" with scenarios {
-  with_tool(() => {
+  with_tree(given(), () => {
     write_file("small/us/la.conf", "fee = 3\n")
     write_file("small/us/sf.conf", "fee = 3\ntip = 1\n")
     expected = """
@@ -171,15 +178,8 @@ test "--diff shows each change" with scenarios {
   })
 }
 
-fn with_sample(sample: Sample, scene: fn()) {
-  scenarios.run(main, autostart: false, () => {
-    for name, text in sample.files { write_file("rides/{name}", text) }
-    scene()
-  })
-}
-
 fn expect_one_merge(files: [(Str, Str)], key: Str, line_count: Int) {
-  with_sample(Sample { files: files_of(files) }, () => {
+  with_tree(files_of(files), () => {
     expected = """
       Setting  Before  After  Saved
       {key.pad_end(7)}       2      1      1
@@ -258,7 +258,7 @@ fn expected_ending(before: Files, after: Files, shortest: Files) -> Text {
 test "every number in the report is borne out by the files on the disk" (seed: u64) with scenarios {
   sample = samples.generate(seed)
   arguments = each("rides --write", "rides --write --unset")
-  with_sample(sample, () => {
+  with_tree(sample.files, () => {
     outcome = run_command(arguments)
     expect outcome.exit_code == 0
     expect_sample_kept(sample)
@@ -297,7 +297,7 @@ test "a kill, a power cut or a bad disk loses no pin and no comment either" with
   ])
 
   sample = Sample { files, zones: ["c/t/a", "c/t/b", "c/t/d"] }
-  with_sample(sample, () => {
+  with_tree(sample.files, () => {
     first = simulate(() => run_command("rides --write"))
     expect_sample_kept(sample)
     if not first.stdout.contains("Saved") { expect run_command("rides --write").exit_code == 0 }
@@ -321,7 +321,7 @@ fn access_of(name: Str) -> Access? {
 
 test "only the service can read a lifted token, whatever root's umask is" with scenarios {
   umask = each(0o022, 0o027, 0o077)
-  scenarios.run(main, autostart: false, () => {
+  with_machine(() => {
     zones = ["us/nyc/jfk.conf", "us/nyc/lga.conf"]
     for zone in zones { write_with(zone, "token = s3\n", service(0o640)) }
     scenarios.main_host().edit_disk(machine => { machine.default_umask = umask })
@@ -342,7 +342,7 @@ test "only the service can read a lifted token, whatever root's umask is" with s
 }
 
 test "a country's new file and a city's each follow the first file below them" with scenarios {
-  scenarios.run(main, autostart: false, () => {
+  with_machine(() => {
     write_with("us/la/lax.conf", "unit = mi\nfee = 4\n", service(0o640))
     write_with("us/nyc/jfk.conf", "unit = mi\nfee = 5\n", service(0o664))
     write_with("us/nyc/lga.conf", "unit = mi\nfee = 5\n", service(0o600))
@@ -359,7 +359,7 @@ fn colleague(mode: Int) -> Access { Access { user: 71, group: 81, mode } }
 
 // A colleague of the service, who isn't root, runs hoist. The pattern has nothing to change.
 fn with_colleague(pattern: Access, scene: fn()) {
-  scenarios.run(main, autostart: false, () => {
+  with_machine(() => {
     write_with("us/nyc/ewr.conf", "fee = 4\n", pattern)
     for zone in ["jfk", "lga"] {
       write_with("us/nyc/{zone}.conf", "fee = 5\n", colleague(0o600))
@@ -420,7 +420,7 @@ test "after a kill, a power cut or a bad disk, every file is still the service's
   files: Files =
     Map.of(zones, zone => ("{zone}.conf", "unit = mi\ncity = {zone.cut_last('/').0}\n"))
   sample = Sample { files, zones }
-  scenarios.run(main, autostart: false, () => {
+  with_machine(() => {
     for name, text in files { write_with(name, text, service(0o640)) }
     _ = simulate(() => run_command("rides --write"))
     expect_sample_kept(sample)
@@ -434,7 +434,7 @@ test "after a kill, a power cut or a bad disk, every file is still the service's
 
 test "a disk error isn't taken to mean that a file may not be given away" with scenarios {
   call = each(1, 2)
-  scenarios.run(main, autostart: false, () => {
+  with_machine(() => {
     for zone in ["jfk", "lga"] {
       write_with("us/nyc/{zone}.conf", "fee = 5\n", service(0o600))
     }
@@ -458,7 +458,7 @@ test "a value rises above an unset line that's there, and a needless one goes" w
     ("us/nyc/pier.conf", pier),
   ])
 
-  with_sample(Sample { files }, () => {
+  with_tree(files, () => {
     expected = """
       Setting  Before  After  Saved
       fee           4      2      2
@@ -476,7 +476,7 @@ test "a value rises above an unset line that's there, and a needless one goes" w
 }
 
 test "a key that's both set and unset in a file stops the run" with scenarios {
-  with_tool(() => {
+  with_tree(given(), () => {
     write_file("rides/c/t/jfk.conf", "unset fee\nunit = mi\nfee = 5\n")
     message = "c/t/jfk.conf:3: this key is already set in this file"
     expect_refusal("rides --unset --write", 1, message)
@@ -503,7 +503,7 @@ test "a kill, a power cut or a bad disk gives no unset zone a value" with scenar
 
   sample = Sample { files, zones: files.keys().map(name => name.replace(".conf", "")) }
   (option, line_count) = each(("", 5), (" --unset", 4))
-  with_sample(sample, () => {
+  with_tree(sample.files, () => {
     _ = simulate(() => run_command("rides --write{option}"))
     expect_sample_kept(sample)
     for name, text in read_back(sample) {
@@ -522,7 +522,7 @@ test "--unset lifts a value past a gap, and says where the gap is" with scenario
   var files: Files = Map.of(zones, zone => ("{zone}.conf", "{full}"))
   files["us/nyc/pier.conf"] = "unit = mi\n"
   sample = Sample { files, zones }
-  with_sample(sample, () => {
+  with_tree(sample.files, () => {
     without_option = """
       Setting  Before  After  Saved
       unit          4      1      3
@@ -566,7 +566,7 @@ test "a city gets one unset line for its zones, and a value that's too rare stay
     ("us/la/c.conf", "fee =\n"),
   ])
 
-  with_sample(Sample { files }, () => {
+  with_tree(files, () => {
     expected = """
       Setting  Before  After  Saved
       fee           5      3      2
@@ -593,7 +593,7 @@ test "unset lines only rise with --unset, and take their comments along" with sc
     ("us/la/pier.conf", banned),
   ])
 
-  with_sample(Sample { files }, () => {
+  with_tree(files, () => {
     expected = """
       Setting  Before  After  Saved
       fee           3      2      1
@@ -639,7 +639,7 @@ test "--prune deletes a city's file that the run empties, but only with --write"
     ("us/la/lax.conf", "unit = mi\n"),
   ])
 
-  with_sample(Sample { files }, () => {
+  with_tree(files, () => {
     rows = """
       Setting  Before  After  Saved
       unit          3      1      2
@@ -669,7 +669,7 @@ test "files that were already blank are deleted too, but only with --prune" with
     ("us-west/sf/sfo.conf", "fee = 3\n"),
   ])
 
-  with_sample(Sample { files }, () => {
+  with_tree(files, () => {
     total = "Nothing to save in 4 setting lines."
     expect_report("rides --write", total)
     expect whole_tree() == files
@@ -690,7 +690,7 @@ test "the list of files ends the report, and leaves out one that --unset fills" 
     ("us/nyc/pier.conf", "tip = 1\n"),
   ])
 
-  with_sample(Sample { files }, () => {
+  with_tree(files, () => {
     dry_run = "Nothing to save in 4 setting lines.\n{one_more}"
     expect_report("rides --prune --diff", "{dry_run}\n\nFiles to delete:\nus.conf\nus/nyc.conf")
 
@@ -726,7 +726,7 @@ test "--prune keeps a file that has a comment, or is all there is of a zone" wit
     ("us/sf/sfo.conf", ""),
   ])
 
-  with_sample(Sample { files }, () => {
+  with_tree(files, () => {
     write_file("rides/us/bos/README", "No pickup zones yet.\n")
     expect run_command("rides --prune --write").stdout.ends_with("Deleted files:\nus/nyc.conf\n")
 
@@ -742,7 +742,7 @@ test "--prune keeps a file that has a comment, or is all there is of a zone" wit
 test "--diff shows a deleted file with all of its old lines removed" with scenarios {
   zones = [("us/la/lax.conf", "fee = 4\n"), ("us/nyc/jfk.conf", "fee = 5\n")]
   cities = [("us/la.conf", "unit = mi\n"), ("us/nyc.conf", "unit = mi\n")]
-  with_sample(Sample { files: files_of(zones[..] + cities) }, () => {
+  with_tree(files_of(zones[..] + cities), () => {
     expected = """
       --- /dev/null
       +++ b/us.conf
@@ -781,7 +781,7 @@ test "that includes blank lines, and a file that was found blank is in its place
     ("b/t/z.conf", "tip = 2\n"),
   ])
 
-  with_sample(Sample { files }, () => {
+  with_tree(files, () => {
     patch = run_command("rides --prune --diff").stdout.cut_text("Setting").0.lines()
     expect patch[..6] == [
       "--- a/a.conf",
@@ -808,7 +808,7 @@ test "--prune only differs by the files that it lists, which are gone" (seed: u6
   set_time_limit(120s)
   sample = samples.generate(seed)
   arguments = each("rides --write", "rides --write --unset")
-  with_sample(sample, () => {
+  with_tree(sample.files, () => {
     usual = run_command(arguments).stdout
     unpruned = whole_tree()
     expect sample.files.all((name, _) => unpruned.has(name))
@@ -838,7 +838,7 @@ fn prunable() -> Sample {
 
 test "a file that can't be deleted stops the saving, and there's no report" with scenarios {
   files = files_of([("c/t.conf", ""), ("c/t/a.conf", "fee = 3\n")])
-  with_sample(Sample { files }, () => {
+  with_tree(files, () => {
     scenarios.main_host().run_function(() => {
       helpers.set_access("c", Access { user: 0, group: 0, mode: 0o555 })
     })
@@ -851,7 +851,7 @@ test "a file that can't be deleted stops the saving, and there's no report" with
 
 test "a file that's edited after it was read or emptied isn't deleted" with scenarios {
   (name, text) = (each("rides/d.conf", "rides/c/t.conf"), each("edited = yes\n", " \n"))
-  with_sample(prunable(), () => {
+  with_tree(prunable().files, () => {
     scenarios.set_disk_fault(:slow(1s))
     process = scenarios.start_command("rides --prune --write")
     scenarios.wait_for(10m, () => read_file("rides/c/t.conf") == "")
@@ -865,7 +865,7 @@ test "a file that's edited after it was read or emptied isn't deleted" with scen
 test "after a kill, a power cut or a bad disk, a file that's listed is gone" with scenarios {
   set_time_limit(120s)
   sample = prunable()
-  with_sample(sample, () => {
+  with_tree(sample.files, () => {
     first = simulate(() => run_command("rides --prune --write"))
     scenarios.power_loss()
     expect_sample_kept(sample)
@@ -886,7 +886,7 @@ test "after a kill, a power cut or a bad disk, a file that's listed is gone" wit
 test "a run that deletes files takes turns with any other" with scenarios {
   set_time_limit(120s)
   other = each("rides --prune", "rides --write", "rides --prune --write")
-  with_sample(prunable(), () => check_concurrent("rides --prune --write", other))
+  with_tree(prunable().files, () => check_concurrent("rides --prune --write", other))
 }
 
 // `file` is below the simulated machine's working folder.
@@ -904,7 +904,7 @@ fn with_toll(scene: fn()) {
     ("us/nyc/pier.conf", "unset toll\n"),
   ])
 
-  with_sample(Sample { files }, () => {
+  with_tree(files, () => {
     write_file("rides.conf", "port = 80\n")
     scene()
     expect whole_tree() == files
@@ -924,7 +924,7 @@ test "a run on a country's or a city's folder is refused, with any options" with
 
 test "a country with no file of its own inherits nothing" with scenarios {
   zones = [("us/nyc/jfk.conf", "fee = 5\n"), ("us/nyc/lga.conf", "fee = 5\n")]
-  with_sample(Sample { files: files_of(zones[..] + [("uk.conf", "fee = 2\n")]) }, () => {
+  with_tree(files_of(zones[..] + [("uk.conf", "fee = 2\n")]), () => {
     write_file("rides.conf", "port = 80\n")
     expected = """
       Setting  Before  After  Saved
@@ -940,7 +940,7 @@ test "a country with no file of its own inherits nothing" with scenarios {
 test "a run on any folder inside a tree changes no zone's settings" (seed: u64) with scenarios {
   set_time_limit(120s)
   sample = samples.generate(seed)
-  with_sample(sample, () => {
+  with_tree(sample.files, () => {
     var folders = Set<Str>()
     for zone in sample.zones {
       if zone.has('/') { folders.extend([zone.cut_last('/').0, zone.cut('/').0]) }
@@ -970,7 +970,7 @@ test "only its depth and the files above where it really is get a folder refused
   set_time_limit(120s)
   kinds = ["file", "link", "folder", "missing"]
   (depth, own_kind, parent_kind) = (each(0..3), each(kinds), each(kinds))
-  scenarios.run(main, autostart: false, () => {
+  with_machine(() => {
     for file in ["{"d/".repeat(depth)}e.conf", "f.conf", ".git/g/h.conf", "docs/old/README"] {
       write_file("a/b/c/{file}", "")
     }
@@ -1019,7 +1019,7 @@ fn too_many_comments(line: Str) -> CommandResult {
 
 test "21 comment lines aren't given to 21 other lines" with scenarios {
   files = Map.of_pairs(outvoted_city("us/nyc", "{notes(21)}fee = 5\n", 21))
-  with_sample(Sample { files }, () => {
+  with_tree(files, () => {
     for options in ["--write", "", "--diff", "--write --diff --unset --prune"] {
       expect run_command("rides {options}") == too_many_comments("us/nyc.conf:22")
     }
@@ -1035,7 +1035,7 @@ test "one comment line fewer, one heir fewer or a blank line lets the run go on"
       + outvoted_city("fr/paris", "{notes(21)}\nfee = 5\n", 21)
   )
 
-  with_sample(Sample { files }, () => {
+  with_tree(files, () => {
     expected = """
       Setting  Before  After  Saved
       fee          68     65      3
@@ -1054,7 +1054,7 @@ test "a comment or a pin is found after José's apostrophe" with scenarios {
     ("us/nyc/soho.conf", "m = José's corner # @pin\n"),
   ])
 
-  with_sample(Sample { files }, () => {
+  with_tree(files, () => {
     expected = """
       Setting  Before  After  Saved
       m             3      2      1
@@ -1071,7 +1071,7 @@ test "a comment or a pin is found after José's apostrophe" with scenarios {
 test "--diff names a file that isn't UTF-8 by its real bytes" with scenarios {
   name = "br/s{system.decode_file_name([0xe3])}o.conf"
   files = files_of([("br.conf", "unit = km\n"), (name[..], "unit = km\n")])
-  with_sample(Sample { files }, () => {
+  with_tree(files, () => {
     expect run_command("rides --diff").stdout.lines()[..2]
       == [`--- "a/br/s\343o.conf"`, `+++ "b/br/s\343o.conf"`]
   })
