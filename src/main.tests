@@ -19,6 +19,18 @@ fn with_tree(files: Files, scene: fn()) {
   })
 }
 
+// Every .conf file in `rides`, found without knowing which there should be, so a stray one shows.
+fn read_tree() -> Files {
+  scenarios.main_host().run_function(() => {
+    rides = io.Folder.open_to_read("rides")
+    names = rides.walk(enter: _ => true).map(entry => copy entry.name)
+    Map.of(
+      names.filter(name => name.ends_with(".conf")),
+      name => (copy name, rides.read(name).utf8_lossy()),
+    )
+  })
+}
+
 // Hoisting these changes the city's fee, which needs an override, and creates the country's file.
 fn given() -> Files {
   files_of([
@@ -30,15 +42,6 @@ fn given() -> Files {
   ])
 }
 
-fn on_disk() -> Files {
-  var files: Files = Map()
-  for name in given().keys() + ["us.conf", "us/sf.conf"] {
-    if read_file("rides/{name}") is some(text) { files[name] = text }
-  }
-
-  files
-}
-
 const savings_table = """
   Setting  Before  After  Saved
   unit          3      1      2
@@ -46,18 +49,20 @@ const savings_table = """
   """
 
 test "the report shows what would be saved, and nothing is written" with scenarios {
-  with_tree(given(), () => {
-    write_file("rides/.git/broken.conf", "hidden")
+  var files = given()
+  files[".git/broken.conf"] = "hidden"
+  with_tree(files, () => {
     write_file("rides/us/README", "not a settings file")
     ending = "Would save 3 of 7 setting lines, changing 6 files. Add --write to do it."
     expect run_command("rides") == CommandResult { stdout: "{savings_table}\n\n{ending}\n" }
-    expect on_disk() == given()
+    expect read_tree() == files
   })
 }
 
 fn expect_refusal(arguments: Str, exit_code: Int, message: Str) {
+  before = read_tree()
   expect run_command(arguments) == CommandResult { exit_code, stderr: "hoist: {message}\n" }
-  expect on_disk() == given()
+  expect read_tree() == before
 }
 
 test "a file that isn't understood stops the run" with scenarios {
@@ -97,7 +102,7 @@ test "--write changes the files, and then there's nothing left to save" with sce
   with_tree(given(), () => {
     ending = "Saved 3 of 7 setting lines, changing 6 files."
     expect run_command("rides --write") == CommandResult { stdout: "{savings_table}\n\n{ending}\n" }
-    expect on_disk() == files_of([
+    expect read_tree() == files_of([
       ("us.conf", "unit = mi\n"),
       ("us/nyc.conf", "# airport\nfee = 3\n"),
       ("us/nyc/jfk.conf", ""),
@@ -111,7 +116,7 @@ test "--write changes the files, and then there's nothing left to save" with sce
 }
 
 fn expect_nothing_lost() {
-  files = on_disk()
+  files = read_tree()
   for zone in ["us/nyc/jfk", "us/nyc/lga", "us/nyc/soho", "us/sf/sfo"] {
     expect model_settings(files, zone) == model_settings(given(), zone)
   }
@@ -143,7 +148,9 @@ test "a file that's edited or created after the tree was read isn't overwritten"
   with_tree(given(), () => {
     scenarios.set_disk_fault(:slow(1s))
     process = scenarios.start_command("rides --write")
-    scenarios.wait_for(10m, () => on_disk() != given())
+
+    // This override is the first thing to be saved.
+    scenarios.wait_for(10m, () => read_file("rides/us/nyc/soho.conf")?.contains("fee") == true)
     write_file(name, "edited = yes\n")
     expect process.wait_for_exit(10m) == 3
     expect read_file(name) == "edited = yes\n"
@@ -214,23 +221,8 @@ test "a folder with no settings file in it or beside it isn't a city" with scena
   )
 }
 
-// Reads the file of each zone, and of each place above one.
-fn read_back(sample: Sample) -> Files {
-  var files: Files = Map()
-  for zone in sample.zones {
-    var folder = ""
-    for name in zone.split('/') {
-      file = "{folder}{name}.conf"
-      if read_file("rides/{file}") is some(text) { files[file] = text }
-      folder += "{name}/"
-    }
-  }
-
-  files
-}
-
 fn expect_sample_kept(sample: Sample) {
-  files = read_back(sample)
+  files = read_tree()
   for zone in sample.zones { expect_zone_kept(sample.files, files, zone) }
   expect pinned_lines(files) == pinned_lines(sample.files)
 }
@@ -263,9 +255,9 @@ test "every number in the report is borne out by the files on the disk" (seed: u
     expect outcome.exit_code == 0
     expect_sample_kept(sample)
 
-    after = read_back(sample)
+    after = read_tree()
     expect run_command("rides --write --unset").exit_code == 0
-    ending = expected_ending(sample.files, after, read_back(sample))
+    ending = expected_ending(sample.files, after, read_tree())
     expect outcome.stdout.ends_with(ending)
 
     printed = outcome.stdout.trim_suffix(ending).lines().map(line => line.words().list())
@@ -424,7 +416,7 @@ test "after a kill, a power cut or a bad disk, every file is still the service's
     for name, text in files { write_with(name, text, service(0o640)) }
     _ = simulate(() => run_command("rides --write"))
     expect_sample_kept(sample)
-    for name, _ in read_back(sample) { expect access_of(name) == service(0o640) }
+    for name, _ in read_tree() { expect access_of(name) == service(0o640) }
 
     expect run_command("rides --write").exit_code == 0
     expect_sample_kept(sample)
@@ -506,13 +498,13 @@ test "a kill, a power cut or a bad disk gives no unset zone a value" with scenar
   with_tree(sample.files, () => {
     _ = simulate(() => run_command("rides --write{option}"))
     expect_sample_kept(sample)
-    for name, text in read_back(sample) {
+    for name, text in read_tree() {
       expect option != "" or unset_keys(text).size <= unset_keys(files.get(name) else "").size
     }
 
     expect run_command("rides --write{option}").exit_code == 0
     expect_sample_kept(sample)
-    expect lines_of(read_back(sample), "fee").size == line_count
+    expect lines_of(read_tree(), "fee").size == line_count
   })
 }
 
@@ -545,7 +537,7 @@ test "--unset lifts a value past a gap, and says where the gap is" with scenario
     expect_report("rides --unset", dry_run)
     patch = run_command("rides --unset --diff").stdout
     expect patch.contains("\n-unit = mi\n+unset fee\n") and patch.ends_with("{dry_run}\n")
-    expect read_back(sample) == files
+    expect read_tree() == files
 
     expect_report("rides --unset --write", "{rows}\n\nSaved {total}\n\n{gaps}")
     expect read_file("rides/us/nyc.conf") == full
@@ -611,18 +603,6 @@ test "unset lines only rise with --unset, and take their comments along" with sc
   })
 }
 
-// Every settings file, found without knowing which there should be.
-fn whole_tree() -> Files {
-  scenarios.main_host().run_function(() => {
-    rides = io.Folder.open_to_read("rides")
-    names = rides.walk(enter: _ => true).map(entry => copy entry.name)
-    Map.of(
-      names.filter(name => name.ends_with(".conf")),
-      name => (copy name, rides.read_text(name)),
-    )
-  })
-}
-
 fn without(files: Files, names: [Str]) -> Files {
   var rest = copy files
   for name in names { _ = rest.swap_remove(name) }
@@ -648,12 +628,12 @@ test "--prune deletes a city's file that the run empties, but only with --write"
     total = "2 of 6 setting lines, changing 2 files."
     dry_run = "{rows}\n\nWould save {total} Add --write to do it."
     expect_report("rides --prune", "{dry_run}\n\nFiles to delete:\nus/nyc.conf")
-    expect whole_tree() == files
+    expect read_tree() == files
 
     expect_report("rides --prune --write", "{rows}\n\nSaved {total}\n\nDeleted files:\nus/nyc.conf")
     var left = without(files, ["us/nyc.conf"])
     left["us/la/lax.conf"] = ""
-    expect whole_tree() == left
+    expect read_tree() == left
     expect_report("rides --prune", "Nothing to save in 4 setting lines.")
   })
 }
@@ -672,11 +652,11 @@ test "files that were already blank are deleted too, but only with --prune" with
   with_tree(files, () => {
     total = "Nothing to save in 4 setting lines."
     expect_report("rides --write", total)
-    expect whole_tree() == files
+    expect read_tree() == files
 
     deleted = ["us-west.conf", "us.conf", "us/nyc.conf"]
     expect_report("rides --write --prune", "{total}\n\nDeleted files:\n{deleted.join("\n")}")
-    expect whole_tree() == without(files, deleted)
+    expect read_tree() == without(files, deleted)
   })
 }
 
@@ -735,7 +715,7 @@ test "--prune keeps a file that has a comment, or is all there is of a zone" wit
     left["us/bos.conf"] = ""
     left["us/la.conf"] = "# Ask legal first.\n"
     left["us/sf.conf"] = "# Removed, as no zone needed it: unset toll  # ended\n"
-    expect whole_tree() == left
+    expect read_tree() == left
   })
 }
 
@@ -767,7 +747,7 @@ test "--diff shows a deleted file with all of its old lines removed" with scenar
       """
 
     expect_report("rides --prune --diff --write", expected)
-    expect whole_tree() == files_of(zones[..] + [("us.conf", "unit = mi\n")])
+    expect read_tree() == files_of(zones[..] + [("us.conf", "unit = mi\n")])
   })
 }
 
@@ -810,7 +790,7 @@ test "--prune only differs by the files that it lists, which are gone" (seed: u6
   arguments = each("rides --write", "rides --write --unset")
   with_tree(sample.files, () => {
     usual = run_command(arguments).stdout
-    unpruned = whole_tree()
+    unpruned = read_tree()
     expect sample.files.all((name, _) => unpruned.has(name))
 
     scenarios.main_host().run_function(() => io.remove_tree("rides"))
@@ -818,7 +798,7 @@ test "--prune only differs by the files that it lists, which are gone" (seed: u6
     needless = model_needless(sample, unpruned)
     list = if needless.is_empty() { "" } else { "\nDeleted files:\n{needless.join("\n")}\n" }
     expect run_command("{arguments} --prune") == CommandResult { stdout: usual + list }
-    expect whole_tree() == without(unpruned, needless.map(name => name[..]))
+    expect read_tree() == without(unpruned, needless.map(name => name[..]))
     expect_sample_kept(sample)
   })
 }
@@ -845,7 +825,7 @@ test "a file that can't be deleted stops the saving, and there's no report" with
 
     stderr = "hoist: rides/c/t.conf: access is denied. {after_failed_save}\n"
     expect run_command("rides --prune --write") == CommandResult { exit_code: 3, stderr }
-    expect whole_tree() == files
+    expect read_tree() == files
   })
 }
 
@@ -871,14 +851,14 @@ test "after a kill, a power cut or a bad disk, a file that's listed is gone" wit
     expect_sample_kept(sample)
 
     kept: List<Text> = ["c.conf", "c/t/a.conf", "d/u.conf"]
-    left = whole_tree().keys().sorted()
+    left = read_tree().keys().sorted()
     expect kept.all(name => left.has(name))
     if first.stdout.cut_text("Deleted files:\n").1 is some(rows) {
       expect rows == "c/t.conf\nd.conf\n" and left == kept
     }
 
     expect run_command("rides --prune --write").exit_code == 0
-    expect whole_tree().keys().sorted() == kept
+    expect read_tree().keys().sorted() == kept
     expect_sample_kept(sample)
   })
 }
@@ -907,7 +887,7 @@ fn with_toll(scene: fn()) {
   with_tree(files, () => {
     write_file("rides.conf", "port = 80\n")
     scene()
-    expect whole_tree() == files
+    expect read_tree() == files
   })
 }
 
@@ -1024,7 +1004,7 @@ test "21 comment lines aren't given to 21 other lines" with scenarios {
       expect run_command("rides {options}") == too_many_comments("us/nyc.conf:22")
     }
 
-    expect whole_tree() == files
+    expect read_tree() == files
   })
 }
 
