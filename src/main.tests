@@ -31,6 +31,18 @@ fn read_tree() -> Files {
   })
 }
 
+// The run succeeds, and prints just these lines.
+fn expect_report(arguments: Str, expected: Str) {
+  expect run_command(arguments) == CommandResult { stdout: "{expected}\n" }
+}
+
+// The run prints just this error, and changes no file.
+fn expect_refusal(arguments: Str, exit_code: Int, message: Str) {
+  before = read_tree()
+  expect run_command(arguments) == CommandResult { exit_code, stderr: "hoist: {message}\n" }
+  expect read_tree() == before
+}
+
 // Hoisting these changes the city's fee, which needs an override, and creates the country's file.
 fn given() -> Files {
   files_of([
@@ -54,15 +66,9 @@ test "the report shows what would be saved, and nothing is written" with scenari
   with_tree(files, () => {
     write_file("rides/us/README", "not a settings file")
     ending = "Would save 3 of 7 setting lines, changing 6 files. Add --write to do it."
-    expect run_command("rides") == CommandResult { stdout: "{savings_table}\n\n{ending}\n" }
+    expect_report("rides", "{savings_table}\n\n{ending}")
     expect read_tree() == files
   })
-}
-
-fn expect_refusal(arguments: Str, exit_code: Int, message: Str) {
-  before = read_tree()
-  expect run_command(arguments) == CommandResult { exit_code, stderr: "hoist: {message}\n" }
-  expect read_tree() == before
 }
 
 test "a file that isn't understood stops the run" with scenarios {
@@ -96,12 +102,12 @@ test "a missing or empty tree is an error" with scenarios {
   })
 }
 
-const nothing_left = CommandResult { stdout: "Nothing to save in 4 setting lines.\n" }
+const nothing_left = "Nothing to save in 4 setting lines."
 
 test "--write changes the files, and then there's nothing left to save" with scenarios {
   with_tree(given(), () => {
     ending = "Saved 3 of 7 setting lines, changing 6 files."
-    expect run_command("rides --write") == CommandResult { stdout: "{savings_table}\n\n{ending}\n" }
+    expect_report("rides --write", "{savings_table}\n\n{ending}")
     expect read_tree() == files_of([
       ("us.conf", "unit = mi\n"),
       ("us/nyc.conf", "# airport\nfee = 3\n"),
@@ -111,7 +117,7 @@ test "--write changes the files, and then there's nothing left to save" with sce
       ("us/sf/sfo.conf", ""),
     ])
 
-    expect run_command("rides --write") == nothing_left
+    expect_report("rides --write", nothing_left)
   })
 }
 
@@ -131,7 +137,7 @@ test "a kill, a power cut or a bad disk changes no zone, and the next run finish
     expect_nothing_lost()
     if first.exit_code != 0 { expect run_command("rides --write").exit_code == 0 }
     expect_nothing_lost()
-    expect run_command("rides") == nothing_left
+    expect_report("rides", nothing_left)
   })
 }
 
@@ -181,7 +187,7 @@ test "--diff shows each change" with scenarios {
       Would save 1 of 3 setting lines, changing 3 files. Add --write to do it.
       """
 
-    expect run_command("small --diff") == CommandResult { stdout: "{expected}\n" }
+    expect_report("small --diff", expected)
   })
 }
 
@@ -194,7 +200,7 @@ fn expect_one_merge(files: [(Str, Str)], key: Str, line_count: Int) {
       Would save 1 of {line_count} setting lines, changing 3 files. Add --write to do it.
       """
 
-    expect run_command("rides") == CommandResult { stdout: "{expected}\n" }
+    expect_report("rides", expected)
   })
 }
 
@@ -296,7 +302,7 @@ test "a kill, a power cut or a bad disk loses no pin and no comment either" with
 
     expect_sample_kept(sample)
     expect read_file("rides/c.conf")?.contains("# <unused>\n") == true
-    expect run_command("rides") == nothing_left
+    expect_report("rides", nothing_left)
   })
 }
 
@@ -324,12 +330,11 @@ test "only the service can read a lifted token, whatever root's umask is" with s
       Saved 1 of 2 setting lines, changing 3 files.
       """
 
-    expect run_command("rides --write") == CommandResult { stdout: "{expected}\n" }
+    expect_report("rides --write", expected)
     expect read_file("rides/us/nyc.conf") == "token = s3\n"
     expect access_of("us/nyc.conf") == service(0o640)
     for zone in zones { expect access_of(zone) == service(0o640) }
-    expect run_command("rides --write")
-      == CommandResult { stdout: "Nothing to save in 1 setting line.\n" }
+    expect_report("rides --write", "Nothing to save in 1 setting line.")
   })
 }
 
@@ -339,7 +344,7 @@ test "a country's new file and a city's each follow the first file below them" w
     write_with("us/nyc/jfk.conf", "unit = mi\nfee = 5\n", service(0o664))
     write_with("us/nyc/lga.conf", "unit = mi\nfee = 5\n", service(0o600))
     ending = "Saved 3 of 6 setting lines, changing 5 files."
-    expect run_command("rides --write") == CommandResult { stdout: "{savings_table}\n\n{ending}\n" }
+    expect_report("rides --write", "{savings_table}\n\n{ending}")
     expect read_file("rides/us.conf") == "unit = mi\n"
     expect access_of("us.conf") == service(0o640)
     expect read_file("rides/us/nyc.conf") == "fee = 5\n"
@@ -435,10 +440,6 @@ test "a disk error isn't taken to mean that a file may not be given away" with s
     expect simulate(replay: fault, () => run_command("rides --write")).exit_code == 3
     expect access_of("us/nyc.conf") is none
   })
-}
-
-fn expect_report(arguments: Str, expected: Str) {
-  expect run_command(arguments) == CommandResult { stdout: "{expected}\n" }
 }
 
 test "a value rises above an unset line that's there, and a needless one goes" with scenarios {
@@ -972,9 +973,9 @@ test "only its depth and the files above where it really is get a folder refused
     })
 
     for folder in ["a/b/c", "a/b/c/", "a/b/c/.", "a/b/c/docs/..", "/here/a/b/c", "links/c"] {
-      expect run_command(folder) == match file_to_name(depth, own_kind, parent_kind) {
-        some(file) => inherits(folder, file)
-        none => CommandResult { stdout: "Nothing to save in 0 setting lines.\n" }
+      match file_to_name(depth, own_kind, parent_kind) {
+        some(file) => { expect run_command(folder) == inherits(folder, file) }
+        none => expect_report(folder, "Nothing to save in 0 setting lines.")
       }
     }
   })
