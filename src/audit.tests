@@ -33,7 +33,7 @@ test "a value that changes, appears or disappears is caught" {
   expect audit_sample([[write("c/t.conf", "tip = 1")]]) fails Harm.zone_changed("c/t/b")
 }
 
-test "that's so wherever the one harmed zone comes among the others" {
+test "a zone that gains a value is caught, wherever it comes among unharmed zones" {
   zones = ["c/s", "c/t/a", "c/t/b", "c/u/a", "c/v"]
   harmed = zones[each(0..zones.size)]
   others = List.filled_by(9, n => "toll.{n} = 1\n").join("")
@@ -47,7 +47,7 @@ test "that's so wherever the one harmed zone comes among the others" {
   expect check_waves(files, [[write("c.conf", text)]]) fails Harm.zone_changed(harmed)
 }
 
-test "so is a file that would add a zone" {
+test "a new file that would add a zone is caught" {
   expect audit_sample([[write("c/t/new.conf", "")]]) fails Harm.zone_changed("c/t/new")
 }
 
@@ -167,14 +167,14 @@ test "an unset line's comments stay in its file if a zone ends up with no line" 
   expect audit(files, [[write("c.conf", text)]], tallies) fails Harm.comment_lost("c.conf")
 }
 
-test "the note has to quote the line, even if all of its comments were above it" {
+test "a deleted unset line has to be quoted, even if all of its comments were above it" {
   files = files_of([("c.conf", "# why\nunset fee\t\n")])
   tallies = tallies_of([("fee", 1, 0)])
   expect audit(files, [[write("c.conf", "# why\n# Removed: unset fee")]], tallies) succeeds
   expect audit(files, [[write("c.conf", "# why\n")]], tallies) fails Harm.comment_lost("c.conf")
 }
 
-test "an unset line's comments still have to follow a zone that has a line" {
+test "an unset line's comments have to follow a zone that still has a line" {
   files = files_of([("c.conf", "unset fee # why"), ("c/t.conf", "unset fee"), ("c/u.conf", "")])
   tallies = tallies_of([("fee", 2, 1)])
   note = write("c.conf", "# Removed: unset fee # why")
@@ -182,7 +182,7 @@ test "an unset line's comments still have to follow a zone that has a line" {
   expect audit(files, [[note]], tallies) fails Harm.comment_lost("c.conf")
 }
 
-test "that holds for as long as the zone has a line, even if it ends up with none" {
+test "an unset line's comments have to follow a zone until it has lost its last line" {
   files = files_of([("c.conf", "unset fee"), ("c/t.conf", "unset fee # why")])
   tallies = tallies_of([("fee", 2, 0)])
   (country, city) = (write("c.conf", ""), write("c/t.conf", "# Removed: unset fee # why"))
@@ -209,7 +209,7 @@ test "a line that no zone used may take over from its copy, and gain the copy's 
   expect audit_own_plan(files) succeeds
 }
 
-test "the program's own plans pass" (first_seed: u32) {
+test "the program's own plans for generated trees pass the audit" (first_seed: u32) {
   for i in 0..10 {
     expect audit_own_plan(samples.generate(u64(first_seed) * 10 + u64(i)).files) succeeds
   }
@@ -271,7 +271,7 @@ const pieces: List<Text> = [
 ]
 
 // The samples are all well formed, but these files are whatever the parser lets through.
-test "so do its plans for scrambled files, unless a file is refused" (seed: u64) {
+test "the program's own plans for any scrambled files that parse pass the audit" (seed: u64) {
   var rng = random.new(seed), accepted = 0
   start = each("s =", "unset s #")
   for _ in 0..500 {

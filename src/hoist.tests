@@ -91,7 +91,7 @@ test "a line that no zone uses is deleted, but not its comment" {
   )
 }
 
-test "nor is a comment that was read as part of an unused line's value" {
+test "a comment that was read as part of an unused line's value isn't deleted with it" {
   line = each("fee = 2 #old rate", `fee = 2" # old rate`)
   expect_hoist(
     [("c.conf", line), ("c/t/a.conf", "fee = 3\n")],

@@ -282,7 +282,7 @@ test "every number in the report is borne out by the files on the disk" (seed: u
   })
 }
 
-test "a kill, a power cut or a bad disk loses no pin and no comment either" with scenarios {
+test "a kill, a power cut or a bad disk loses no pin and no comment" with scenarios {
   set_time_limit(120s)
 
   // Comments go up, go down, join a pinned line and stay behind.
@@ -379,7 +379,7 @@ test "a new file that can't be given away stays with whoever ran hoist" with sce
   })
 }
 
-test "so does a changed one, which keeps its mode" with scenarios {
+test "a changed file that can't be given away goes to the user, with its mode" with scenarios {
   access = each(Access { ..colleague(0o660), user: service(0).user }, service(0o666))
   with_colleague(colleague(0o600), () => {
     scenarios.main_host().edit_disk(machine => { machine.user = 0 })
@@ -393,7 +393,7 @@ test "so does a changed one, which keeps its mode" with scenarios {
   })
 }
 
-test "without its group, a file is created just if the same people can read it" with scenarios {
+test "a file that can't have its group is created just if it has the same readers" with scenarios {
   (for_group, for_others) = (each(0..8), each(0..8))
   mode = 0o600 + 8 * for_group + for_others
   with_colleague(service(mode), () => {
@@ -639,7 +639,7 @@ test "--prune deletes a city's file that the run empties, but only with --write"
   })
 }
 
-test "files that were already blank are deleted too, but only with --prune" with scenarios {
+test "files that were already blank are deleted, but only with --prune" with scenarios {
   files = files_of([
     ("us.conf", ""),
     ("us/nyc.conf", "\n  \n"),
@@ -661,7 +661,7 @@ test "files that were already blank are deleted too, but only with --prune" with
   })
 }
 
-test "the list of files ends the report, and leaves out one that --unset fills" with scenarios {
+test "--prune's list ends the report, and leaves out a file that --unset fills" with scenarios {
   files = files_of([
     ("us.conf", ""),
     ("us/nyc.conf", ""),
@@ -752,7 +752,7 @@ test "--diff shows a deleted file with all of its old lines removed" with scenar
   })
 }
 
-test "that includes blank lines, and a file that was found blank is in its place" with scenarios {
+test "--diff shows a deleted file's blank lines, even if they're all that it had" with scenarios {
   files = files_of([
     ("a.conf", "\n\t"),
     ("a/s.conf", ""),
@@ -947,7 +947,7 @@ table file_to_name(depth: Int, own_kind: Str, parent_kind: Str) -> Str? {
   _      | _                | _                => none
 }
 
-test "only its depth and the files above where it really is get a folder refused" with scenarios {
+test "a folder is refused just for its depth and the files above its real path" with scenarios {
   set_time_limit(120s)
   kinds = ["file", "link", "folder", "missing"]
   (depth, own_kind, parent_kind) = (each(0..3), each(kinds), each(kinds))
@@ -1009,7 +1009,7 @@ test "21 comment lines aren't given to 21 other lines" with scenarios {
   })
 }
 
-test "one comment line fewer, one heir fewer or a blank line lets the run go on" with scenarios {
+test "comments may move if they have 20 lines, 20 heirs or a blank line below them" with scenarios {
   files = Map.of_pairs(
     outvoted_city("us/nyc", "{notes(20)}fee = 5  # beside\n", 21)
       + outvoted_city("uk/lon", "{notes(21)}fee = 5\n", 20)

@@ -11,7 +11,7 @@ test "a country's or a city's file is needless if it's blank, whether it was fou
   }
 }
 
-test "one that has or gains a setting, an unset line or a comment isn't" {
+test "a file that has or gains a setting, an unset line or a comment isn't needless" {
   text = each("fee =", "\nunset fee\n", "# Ask legal first.\n", "\u{feff}\n  #")
   expect needless_files(files_of([("c.conf", text), ("c/t.conf", "")]), Map()).is_empty()
 
@@ -19,7 +19,7 @@ test "one that has or gains a setting, an unset line or a comment isn't" {
   expect needless_files(blank, files_of([("c.conf", text)])).is_empty()
 }
 
-test "nor is that of a place with nothing below it, whatever its neighbors are called" {
+test "a file with nothing below it isn't needless, whatever its neighbors are called" {
   names = ["c.conf", "c-d/t.conf", "cd/t.conf", "cd/tu/a.conf", "cd/t.conf/a.conf"]
   expect needless_files(Map.of(names, name => ("{name}", "")), Map()).is_empty()
 }

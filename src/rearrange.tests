@@ -167,7 +167,7 @@ test "no layout has fewer lines, or as few with a smaller change" (cells: [Cell;
   for parents in shapes { expect_best(parents, cells) }
 }
 
-test "the same holds for every small country that has two kinds of line and no pins" {
+test "every small country that has two kinds of line and no pins gets its best layout" {
   set_time_limit(120s)
   kinds: List<Cell> = [:empty, :stated(1), :stated(each(2, unset_digit))]
   for code in 0..3.pow(7) {

@@ -34,7 +34,7 @@ test "many rare keys are cheap, wherever their lines are" {
   expect audited_tallies(files).values() == List.filled(large, Tally { before: 2, after: 1 })
 }
 
-test "so is a tidy country with many zones and many explained settings" {
+test "a tidy country with many zones and many explained settings is cheap" {
   set_time_limit(60s)
   var files: Files = Map()
   for n in 0..large {
@@ -45,7 +45,7 @@ test "so is a tidy country with many zones and many explained settings" {
   expect audited_tallies(files).get("fee") == Tally { before: large, after: 1 }
 }
 
-test "so is deleting many needless unset lines from above many zones" {
+test "deleting many needless unset lines from above many zones is cheap" {
   set_time_limit(60s)
   above = each("unset toll.N", "toll.N = 2")
   var files: Files = Map()
@@ -58,7 +58,7 @@ test "so is deleting many needless unset lines from above many zones" {
   expect audited_tallies(files).values() == List.filled(large, Tally { before: 3, after: 1 })
 }
 
-test "so is refusing to give each of many zones all of their gathered comments" {
+test "refusing to give each of many zones all of their gathered comments is cheap" {
   set_time_limit(60s)
   var files: Files = Map()
   for n in 0..large { files["c/t/{n}.conf"] = "fee = 5  # agreed for zone {n}\n" }
