@@ -1,4 +1,5 @@
-// These tests run the real main on a simulated machine.
+// These tests run the real main on a simulated machine, for its main job. Those in command/ take a
+// subject each, and share the helpers that are marked pub here.
 import file_details
 import sim
 import server/scenarios { CommandResult, check_concurrent, read_file, run_command, write_file }
@@ -9,10 +10,10 @@ import ./samples { Sample }
 import ./tree { Files }
 
 // Runs `scene` on a machine that has hoist, and no files yet.
-fn with_machine(scene: fn()) { scenarios.run(main, autostart: false, () => scene()) }
+pub fn with_machine(scene: fn()) { scenarios.run(main, autostart: false, () => scene()) }
 
 // Runs `scene` on a machine that has `files` in the folder `rides`.
-fn with_tree(files: Files, scene: fn()) {
+pub fn with_tree(files: Files, scene: fn()) {
   with_machine(() => {
     for name, text in files { write_file("rides/{name}", text) }
     scene()
@@ -20,7 +21,7 @@ fn with_tree(files: Files, scene: fn()) {
 }
 
 // Every .conf file in `rides`, found without knowing which there should be, so a stray one shows.
-fn read_tree() -> Files {
+pub fn read_tree() -> Files {
   scenarios.main_host().run_function(() => {
     rides = io.Folder.open_to_read("rides")
     names = rides.walk(enter: _ => true).map(entry => copy entry.name)
@@ -32,19 +33,31 @@ fn read_tree() -> Files {
 }
 
 // The run succeeds, and prints just these lines.
-fn expect_report(arguments: Str, expected: Str) {
+pub fn expect_report(arguments: Str, expected: Str) {
   expect run_command(arguments) == CommandResult { stdout: "{expected}\n" }
 }
 
 // The run prints just this error, and changes no file.
-fn expect_refusal(arguments: Str, exit_code: Int, message: Str) {
+pub fn expect_refusal(arguments: Str, exit_code: Int, message: Str) {
   before = read_tree()
   expect run_command(arguments) == CommandResult { exit_code, stderr: "hoist: {message}\n" }
   expect read_tree() == before
 }
 
+pub fn expect_sample_kept(sample: Sample) {
+  files = read_tree()
+  for zone in sample.zones { expect_zone_kept(sample.files, files, zone) }
+  expect pinned_lines(files) == pinned_lines(sample.files)
+}
+
+pub fn stopped_saving(problem: Str) -> CommandResult {
+  CommandResult { exit_code: 3, stderr: "hoist: {problem}. {after_failed_save}\n" }
+}
+
+pub const one_more = "With --unset, 1 more setting line would be saved."
+
 // Hoisting these changes the city's fee, which needs an override, and creates the country's file.
-fn given() -> Files {
+pub fn small_tree() -> Files {
   files_of([
     ("us/nyc.conf", "fee = 2\nunit = mi\n"),
     ("us/nyc/jfk.conf", "# airport\nfee = 3\n"),
@@ -54,14 +67,16 @@ fn given() -> Files {
   ])
 }
 
-const savings_table = """
+pub const savings_table = """
   Setting  Before  After  Saved
   unit          3      1      2
   fee           3      2      1
   """
 
+pub const nothing_left = "Nothing to save in 4 setting lines."
+
 test "the report shows what would be saved, and nothing is written" with scenarios {
-  var files = given()
+  var files = small_tree()
   files[".git/broken.conf"] = "hidden"
   with_tree(files, () => {
     write_file("rides/us/README", "not a settings file")
@@ -72,7 +87,7 @@ test "the report shows what would be saved, and nothing is written" with scenari
 }
 
 test "a file that isn't understood stops the run" with scenarios {
-  with_tree(given(), () => {
+  with_tree(small_tree(), () => {
     write_file("rides/z.conf", "a = 1\na = 2\n")
     expect_refusal("rides --write", 1, "z.conf:2: this key is already set in this file")
     write_file("rides/a/b/c/d.conf", "")
@@ -85,7 +100,7 @@ test "a file that isn't understood stops the run" with scenarios {
 test "a pin that a quote hides stops the run, and its line stays in both zones" with scenarios {
   line = each(`s = "x" #keep @pin`, `s = "x"# @pin`, `s = 5" # @pin`)
   zones = ["rides/c/t/a.conf", "rides/c/t/b.conf"]
-  with_tree(given(), () => {
+  with_tree(small_tree(), () => {
     for zone in zones { write_file(zone, line) }
     advice = "put it in a comment directly above the line"
     expect_refusal("rides --write", 1, "c/t/a.conf:1: this @pin is part of the value: {advice}")
@@ -95,17 +110,15 @@ test "a pin that a quote hides stops the run, and its line stays in both zones" 
 }
 
 test "a missing or empty tree is an error" with scenarios {
-  with_tree(given(), () => {
+  with_tree(small_tree(), () => {
     write_file("other/README", "")
     expect_refusal("other", 2, "other: there are no .conf files")
     expect_refusal("nowhere", 2, "nowhere: no such file or folder")
   })
 }
 
-const nothing_left = "Nothing to save in 4 setting lines."
-
 test "--write changes the files, and then there's nothing left to save" with scenarios {
-  with_tree(given(), () => {
+  with_tree(small_tree(), () => {
     ending = "Saved 3 of 7 setting lines, changing 6 files."
     expect_report("rides --write", "{savings_table}\n\n{ending}")
     expect read_tree() == files_of([
@@ -124,7 +137,7 @@ test "--write changes the files, and then there's nothing left to save" with sce
 fn expect_nothing_lost() {
   files = read_tree()
   for zone in ["us/nyc/jfk", "us/nyc/lga", "us/nyc/soho", "us/sf/sfo"] {
-    expect model_settings(files, zone) == model_settings(given(), zone)
+    expect model_settings(files, zone) == model_settings(small_tree(), zone)
   }
 
   expect files.any((_, text) => text.contains("# airport\nfee = 3\n"))
@@ -132,7 +145,7 @@ fn expect_nothing_lost() {
 
 test "a kill, a power cut or a bad disk changes no zone, and the next run finishes" with scenarios {
   set_time_limit(120s)
-  with_tree(given(), () => {
+  with_tree(small_tree(), () => {
     first = simulate(() => run_command("rides --write"))
     expect_nothing_lost()
     if first.exit_code != 0 { expect run_command("rides --write").exit_code == 0 }
@@ -144,14 +157,14 @@ test "a kill, a power cut or a bad disk changes no zone, and the next run finish
 test "two runs at once act as if one ran after the other" with scenarios {
   set_time_limit(120s)
   with_tree(
-    given(),
+    small_tree(),
     () => check_concurrent(each("rides", "rides --write"), each("rides", "rides --write")),
   )
 }
 
 test "a file that's edited or created after the tree was read isn't overwritten" with scenarios {
   name = each("rides/us/nyc/lga.conf", "rides/us.conf")
-  with_tree(given(), () => {
+  with_tree(small_tree(), () => {
     scenarios.set_disk_fault(:slow(1s))
     process = scenarios.start_command("rides --write")
 
@@ -164,7 +177,7 @@ test "a file that's edited or created after the tree was read isn't overwritten"
 }
 
 test "--diff shows each change" with scenarios {
-  with_tree(given(), () => {
+  with_tree(small_tree(), () => {
     write_file("small/us/la.conf", "fee = 3\n")
     write_file("small/us/sf.conf", "fee = 3\ntip = 1\n")
     expected = """
@@ -226,14 +239,6 @@ test "a folder with no settings file in it or beside it isn't a city" with scena
     2,
   )
 }
-
-fn expect_sample_kept(sample: Sample) {
-  files = read_tree()
-  for zone in sample.zones { expect_zone_kept(sample.files, files, zone) }
-  expect pinned_lines(files) == pinned_lines(sample.files)
-}
-
-const one_more = "With --unset, 1 more setting line would be saved."
 
 // What has to follow the total. `shortest` is what a further run with --unset left.
 fn expected_ending(before: Files, after: Files, shortest: Files) -> Text {
@@ -306,142 +311,6 @@ test "a kill, a power cut or a bad disk loses no pin and no comment" with scenar
   })
 }
 
-fn service(mode: Int) -> Access { Access { user: 70, group: 80, mode } }
-
-fn write_with(name: Str, text: Str, access: Access) {
-  write_file("rides/{name}", text)
-  scenarios.main_host().run_function(() => helpers.set_access(name, access))
-}
-
-fn access_of(name: Str) -> Access? {
-  scenarios.main_host().run_function(() => helpers.access_of(name))
-}
-
-test "only the service can read a lifted token, whatever root's umask is" with scenarios {
-  umask = each(0o022, 0o027, 0o077)
-  with_machine(() => {
-    zones = ["us/nyc/jfk.conf", "us/nyc/lga.conf"]
-    for zone in zones { write_with(zone, "token = s3\n", service(0o640)) }
-    scenarios.main_host().edit_disk(machine => { machine.default_umask = umask })
-    expected = """
-      Setting  Before  After  Saved
-      token         2      1      1
-
-      Saved 1 of 2 setting lines, changing 3 files.
-      """
-
-    expect_report("rides --write", expected)
-    expect read_file("rides/us/nyc.conf") == "token = s3\n"
-    expect access_of("us/nyc.conf") == service(0o640)
-    for zone in zones { expect access_of(zone) == service(0o640) }
-    expect_report("rides --write", "Nothing to save in 1 setting line.")
-  })
-}
-
-test "a country's new file and a city's each follow the first file below them" with scenarios {
-  with_machine(() => {
-    write_with("us/la/lax.conf", "unit = mi\nfee = 4\n", service(0o640))
-    write_with("us/nyc/jfk.conf", "unit = mi\nfee = 5\n", service(0o664))
-    write_with("us/nyc/lga.conf", "unit = mi\nfee = 5\n", service(0o600))
-    ending = "Saved 3 of 6 setting lines, changing 5 files."
-    expect_report("rides --write", "{savings_table}\n\n{ending}")
-    expect read_file("rides/us.conf") == "unit = mi\n"
-    expect access_of("us.conf") == service(0o640)
-    expect read_file("rides/us/nyc.conf") == "fee = 5\n"
-    expect access_of("us/nyc.conf") == service(0o664)
-  })
-}
-
-fn colleague(mode: Int) -> Access { Access { user: 71, group: 81, mode } }
-
-// A colleague of the service, who isn't root, runs hoist. The pattern has nothing to change.
-fn with_colleague(pattern: Access, scene: fn()) {
-  with_machine(() => {
-    write_with("us/nyc/ewr.conf", "fee = 4\n", pattern)
-    for zone in ["jfk", "lga"] {
-      write_with("us/nyc/{zone}.conf", "fee = 5\n", colleague(0o600))
-    }
-
-    scenarios.main_host().edit_disk(machine => {
-      machine.user = colleague(0).user
-      machine.group = colleague(0).group
-      machine.default_umask = 0o077
-    })
-
-    scene()
-  })
-}
-
-test "a new file that can't be given away stays with whoever ran hoist" with scenarios {
-  with_colleague(Access { ..colleague(0o440), user: service(0).user }, () => {
-    expect run_command("rides --write").exit_code == 0
-    expect access_of("us/nyc.conf") == colleague(0o640)
-  })
-}
-
-test "a changed file that can't be given away goes to the user, with its mode" with scenarios {
-  access = each(Access { ..colleague(0o660), user: service(0).user }, service(0o666))
-  with_colleague(colleague(0o600), () => {
-    scenarios.main_host().edit_disk(machine => { machine.user = 0 })
-    write_with("us/nyc/jfk.conf", "fee = 5\ntip = 1\n", access)
-    scenarios.main_host().edit_disk(machine => { machine.user = colleague(0).user })
-
-    outcome = run_command("rides --write")
-    expect outcome.exit_code == 0 and outcome.stderr == ""
-    expect read_file("rides/us/nyc/jfk.conf") == "tip = 1\n"
-    expect access_of("us/nyc/jfk.conf") == colleague(access.mode)
-  })
-}
-
-test "a file that can't have its group is created just if it has the same readers" with scenarios {
-  (for_group, for_others) = (each(0..8), each(0..8))
-  mode = 0o600 + 8 * for_group + for_others
-  with_colleague(service(mode), () => {
-    outcome = run_command("rides --write")
-    if (for_group >= 4) == (for_others >= 4) {
-      expect outcome.exit_code == 0 and outcome.stderr == ""
-      expect access_of("us/nyc.conf") == colleague(mode)
-    } else {
-      problem = "rides/us/nyc.conf: it can't be given the group of rides/us/nyc/ewr.conf"
-      stderr = "hoist: {problem}, and that would change who may read it. {after_failed_save}\n"
-      expect outcome == CommandResult { exit_code: 3, stderr }
-      expect scenarios.main_host().run_function(() => io.list_names("rides/us")) == ["nyc"]
-      for zone in ["jfk", "lga"] { expect read_file("rides/us/nyc/{zone}.conf") == "fee = 5\n" }
-    }
-  })
-}
-
-test "after a kill, a power cut or a bad disk, every file is still the service's" with scenarios {
-  set_time_limit(120s)
-  zones: List<Text> = ["us/la/lax", "us/nyc/jfk", "us/nyc/lga"]
-  files: Files =
-    Map.of(zones, zone => ("{zone}.conf", "unit = mi\ncity = {zone.cut_last('/').0}\n"))
-  sample = Sample { files, zones }
-  with_machine(() => {
-    for name, text in files { write_with(name, text, service(0o640)) }
-    _ = simulate(() => run_command("rides --write"))
-    expect_sample_kept(sample)
-    for name, _ in read_tree() { expect access_of(name) == service(0o640) }
-
-    expect run_command("rides --write").exit_code == 0
-    expect_sample_kept(sample)
-    for name in ["us.conf", "us/nyc.conf"] { expect access_of(name) == service(0o640) }
-  })
-}
-
-test "a disk error isn't taken to mean that a file may not be given away" with scenarios {
-  call = each(1, 2)
-  with_machine(() => {
-    for zone in ["jfk", "lga"] {
-      write_with("us/nyc/{zone}.conf", "fee = 5\n", service(0o600))
-    }
-
-    fault = "error(FileControl.chown_in, {call}, failed(other))"
-    expect simulate(replay: fault, () => run_command("rides --write")).exit_code == 3
-    expect access_of("us/nyc.conf") is none
-  })
-}
-
 test "a value rises above an unset line that's there, and a needless one goes" with scenarios {
   pier = "unset fee  # was fee = 2\nunset = yes\n"
   files = files_of([
@@ -469,7 +338,7 @@ test "a value rises above an unset line that's there, and a needless one goes" w
 }
 
 test "a key that's both set and unset in a file stops the run" with scenarios {
-  with_tree(given(), () => {
+  with_tree(small_tree(), () => {
     write_file("rides/c/t/jfk.conf", "unset fee\nunit = mi\nfee = 5\n")
     message = "c/t/jfk.conf:3: this key is already set in this file"
     expect_refusal("rides --unset --write", 1, message)
@@ -824,8 +693,8 @@ test "a file that can't be deleted stops the saving, and there's no report" with
       helpers.set_access("c", Access { user: 0, group: 0, mode: 0o555 })
     })
 
-    stderr = "hoist: rides/c/t.conf: access is denied. {after_failed_save}\n"
-    expect run_command("rides --prune --write") == CommandResult { exit_code: 3, stderr }
+    expect run_command("rides --prune --write")
+      == stopped_saving("rides/c/t.conf: access is denied")
     expect read_tree() == files
   })
 }
