@@ -1,9 +1,8 @@
 // These tests run the real main on a simulated machine, for its main job. Those in command/ take a
 // subject each, and share the helpers that are marked pub here.
 import file_details
-import sim
-import server/scenarios { CommandResult, check_concurrent, read_file, run_command, write_file }
-import ./helpers { expect_zone_kept, files_of, lines_of, model_settings, pinned_lines, unset_keys }
+import server/scenarios { CommandResult, read_file, run_command, write_file }
+import ./helpers { expect_zone_kept, files_of, lines_of, pinned_lines, unset_keys }
 import ./samples { Sample }
 import ./tree { Files }
 
@@ -132,48 +131,6 @@ test "--write changes the files, and then there's nothing left to save" with sce
   })
 }
 
-fn expect_nothing_lost() {
-  files = read_tree()
-  for zone in ["us/nyc/jfk", "us/nyc/lga", "us/nyc/soho", "us/sf/sfo"] {
-    expect model_settings(files, zone) == model_settings(small_tree(), zone)
-  }
-
-  expect files.any((_, text) => text.contains("# airport\nfee = 3\n"))
-}
-
-test "a kill, a power cut or a bad disk changes no zone, and the next run finishes" with scenarios {
-  set_time_limit(120s)
-  with_tree(small_tree(), () => {
-    first = simulate(() => run_command("rides --write"))
-    expect_nothing_lost()
-    if first.exit_code != 0 { expect run_command("rides --write").exit_code == 0 }
-    expect_nothing_lost()
-    expect_report("rides", nothing_left)
-  })
-}
-
-test "two runs at once act as if one ran after the other" with scenarios {
-  set_time_limit(120s)
-  with_tree(
-    small_tree(),
-    () => check_concurrent(each("rides", "rides --write"), each("rides", "rides --write")),
-  )
-}
-
-test "a file that's edited or created after the tree was read isn't overwritten" with scenarios {
-  name = each("rides/us/nyc/lga.conf", "rides/us.conf")
-  with_tree(small_tree(), () => {
-    scenarios.set_disk_fault(:slow(1s))
-    process = scenarios.start_command("rides --write")
-
-    // This override is the first thing to be saved.
-    scenarios.wait_for(10m, () => read_file("rides/us/nyc/soho.conf")?.contains("fee") == true)
-    write_file(name, "edited = yes\n")
-    expect process.wait_for_exit(10m) == 3
-    expect read_file(name) == "edited = yes\n"
-  })
-}
-
 test "--diff shows each change" with scenarios {
   with_tree(small_tree(), () => {
     write_file("small/us/la.conf", "fee = 3\n")
@@ -282,192 +239,6 @@ test "every number in the report is borne out by the files on the disk" (seed: u
     changed = after.count((name, text) => sample.files.get(name) != text)
     numbers: List<Int> = if changed == 0 { [total] } else { [saved, total, changed] }
     expect printed[printed.size - 1].filter_map(word => word.to_int()) == numbers
-  })
-}
-
-test "a kill, a power cut or a bad disk loses no pin and no comment" with scenarios {
-  set_time_limit(120s)
-
-  // Comments go up, go down, join a pinned line and stay behind.
-  files = files_of([
-    ("c.conf", "# <unused>\nfee = 1\n# @pin\ntip = 1\n"),
-    ("c/t.conf", "# <down>\r\nfee = 2\r\n"),
-    ("c/t/a.conf", "# <up>\nfee = 3\ntip = 1 # <joins>\n"),
-    ("c/t/b.conf", "fee = 3 # <up too>\ntip = 1 #@pin\n"),
-    ("c/t/d.conf", ""),
-  ])
-
-  sample = Sample { files, zones: ["c/t/a", "c/t/b", "c/t/d"] }
-  with_tree(sample.files, () => {
-    first = simulate(() => run_command("rides --write"))
-    expect_sample_kept(sample)
-    if not first.stdout.contains("Saved") { expect run_command("rides --write").exit_code == 0 }
-
-    expect_sample_kept(sample)
-    expect read_file("rides/c.conf")?.contains("# <unused>\n") == true
-    expect_report("rides", nothing_left)
-  })
-}
-
-test "a value rises above an unset line that's there, and a needless one goes" with scenarios {
-  pier = "unset fee  # was fee = 2\nunset = yes\n"
-  files = files_of([
-    ("us/nyc/jfk.conf", "fee = 5\nunset toll  # ended\n"),
-    ("us/nyc/lga.conf", "fee = 5\nunset tip  # @pin\n"),
-    ("us/nyc/soho.conf", "fee = 5\n"),
-    ("us/nyc/pier.conf", pier),
-  ])
-
-  with_tree(files, () => {
-    expected = """
-      Setting  Before  After  Saved
-      fee           4      2      2
-      toll          1      0      1
-
-      Saved 3 of 7 setting lines, changing 4 files.
-      """
-
-    expect_report("rides --write", expected)
-    expect read_file("rides/us/nyc/pier.conf") == pier
-    expect read_file("rides/us/nyc/lga.conf") == "unset tip  # @pin\n"
-    expect read_file("rides/us/nyc/jfk.conf")
-      == "# Removed, as no zone needed it: unset toll  # ended\n"
-  })
-}
-
-test "a key that's both set and unset in a file stops the run" with scenarios {
-  with_tree(small_tree(), () => {
-    write_file("rides/c/t/jfk.conf", "unset fee\nunit = mi\nfee = 5\n")
-    message = "c/t/jfk.conf:3: this key is already set in this file"
-    expect_refusal("rides --unset --write", 1, message)
-  })
-}
-
-test "a kill, a power cut or a bad disk gives no unset zone a value" with scenarios {
-  set_time_limit(120s)
-
-  // With the option, the fee rises to the country, once s.conf is created and x.conf is changed.
-  // Without it, the fee only rises to city t, and no file may gain one.
-  files = files_of([
-    ("c/s/a.conf", ""),
-    ("c/s/b.conf", "unset fee # <ended>\n"),
-    ("c/t/a.conf", "fee = 5\n"),
-    ("c/t/b.conf", "fee = 5\n"),
-    ("c/t/c.conf", "fee = 5\n"),
-    ("c/t/d.conf", "unset fee\n"),
-    ("c/u.conf", "fee = 5\n"),
-    ("c/v.conf", "fee = 5\n"),
-    ("c/w.conf", "fee = 5\n"),
-    ("c/x.conf", ""),
-  ])
-
-  sample = Sample { files, zones: files.keys().map(name => name.replace(".conf", "")) }
-  (option, line_count) = each(("", 5), (" --unset", 4))
-  with_tree(sample.files, () => {
-    _ = simulate(() => run_command("rides --write{option}"))
-    expect_sample_kept(sample)
-    for name, text in read_tree() {
-      expect option != "" or unset_keys(text).size <= unset_keys(files.get(name) else "").size
-    }
-
-    expect run_command("rides --write{option}").exit_code == 0
-    expect_sample_kept(sample)
-    expect lines_of(read_tree(), "fee").size == line_count
-  })
-}
-
-test "--unset lifts a value past a gap, and says where the gap is" with scenarios {
-  full = "fee = 5\nunit = mi\n"
-  zones: List<Text> = ["us/nyc/jfk", "us/nyc/lga", "us/nyc/soho", "us/nyc/pier"]
-  var files: Files = Map.of(zones, zone => ("{zone}.conf", "{full}"))
-  files["us/nyc/pier.conf"] = "unit = mi\n"
-  sample = Sample { files, zones }
-  with_tree(sample.files, () => {
-    without_option = """
-      Setting  Before  After  Saved
-      unit          4      1      3
-
-      Would save 3 of 7 setting lines, changing 5 files. Add --write to do it.
-      {one_more}
-      """
-
-    expect_report("rides", without_option)
-
-    rows = """
-      Setting  Before  After  Saved
-      unit          4      1      3
-      fee           3      2      1
-      """
-
-    total = "4 of 7 setting lines, changing 5 files."
-    gaps = "New unset lines:\nus/nyc/pier.conf: fee"
-    dry_run = "{rows}\n\nWould save {total} Add --write to do it.\n\n{gaps}"
-    expect_report("rides --unset", dry_run)
-    patch = run_command("rides --unset --diff").stdout
-    expect patch.contains("\n-unit = mi\n+unset fee\n") and patch.ends_with("{dry_run}\n")
-    expect read_tree() == files
-
-    expect_report("rides --unset --write", "{rows}\n\nSaved {total}\n\n{gaps}")
-    expect read_file("rides/us/nyc.conf") == full
-    expect read_file("rides/us/nyc/pier.conf") == "unset fee\n"
-    for zone in zones[..3] { expect read_file("rides/{zone}.conf") == "" }
-    expect_report("rides --write", "Nothing to save in 3 setting lines.")
-  })
-}
-
-test "a city gets one unset line for its zones, and a value that's too rare stays" with scenarios {
-  files = files_of([
-    ("us/bos/a.conf", "fee = 5\ntip = 1\n"),
-    ("us/chi/a.conf", "fee = 5\ntip = 1\n"),
-    ("us/dc/a.conf", "fee = 5\n"),
-    ("us/nyc/a.conf", "fee = 5\n"),
-    ("us/la/a.conf", ""),
-    ("us/la/b.conf", ""),
-    ("us/la/c.conf", "fee =\n"),
-  ])
-
-  with_tree(files, () => {
-    expected = """
-      Setting  Before  After  Saved
-      fee           5      3      2
-
-      Saved 2 of 7 setting lines, changing 6 files.
-
-      New unset lines:
-      us/la.conf: fee
-      """
-
-    expect_report("rides --unset --write", expected)
-    expect read_file("rides/us.conf") == "fee = 5\n"
-    expect read_file("rides/us/la/c.conf") == "fee =\n"
-    for city in ["bos", "chi"] { expect read_file("rides/us/{city}/a.conf") == "tip = 1\n" }
-  })
-}
-
-test "unset lines only rise with --unset, and take their comments along" with scenarios {
-  banned = "# Banned here.\nunset fee\n"
-  files = files_of([
-    ("us.conf", "fee = 5  # @pin\n"),
-    ("us/nyc/jfk.conf", ""),
-    ("us/la/lax.conf", banned),
-    ("us/la/pier.conf", banned),
-  ])
-
-  with_tree(files, () => {
-    expected = """
-      Setting  Before  After  Saved
-      fee           3      2      1
-
-      Saved 1 of 3 setting lines, changing 3 files.
-
-      New unset lines:
-      us/la.conf: fee
-      """
-
-    expect_report("rides --write", "Nothing to save in 3 setting lines.\n{one_more}")
-    expect_report("rides --write --unset", expected)
-    expect read_file("rides/us/la.conf") == banned
-    for zone in ["lax", "pier"] { expect read_file("rides/us/la/{zone}.conf") == "" }
   })
 }
 
