@@ -1,6 +1,6 @@
 // These tests run the real main on a simulated machine, for its main job. Those in command/ take a
 // subject each, and share the helpers that are marked pub here.
-import server/scenarios { CommandResult, read_file, run_command, write_file }
+import server/scenarios { CommandResult, run_command, write_file }
 import ./helpers { expect_zone_kept, files_of, lines_of, pinned_lines, unset_keys }
 import ./samples { Sample }
 import ./tree { Files }
@@ -71,6 +71,24 @@ pub const savings_table = """
 
 pub const nothing_left = "Nothing to save in 4 setting lines."
 
+// What has to follow the total. `shortest` is what a further run with --unset left.
+fn expected_ending(before: Files, after: Files, shortest: Files) -> Text {
+  missed = samples.keys.sum(key => lines_of(after, key).size - lines_of(shortest, key).size)
+  if missed == 1 { return "{one_more}\n" }
+  if missed != 0 {
+    return "With --unset, {missed} more setting lines would be saved.\n"
+  }
+
+  var rows = ""
+  for name in after.keys().sorted() {
+    for key in unset_keys(after[name]).sorted() {
+      if not unset_keys(before.get(name) else "").has(key) { rows += "{name}: {key}\n" }
+    }
+  }
+
+  if rows == "" { "" } else { "\nNew unset lines:\n{rows}" }
+}
+
 test "the report shows what would be saved, and nothing is written" with scenarios {
   var files = small_tree()
   files[".git/broken.conf"] = "hidden"
@@ -79,37 +97,6 @@ test "the report shows what would be saved, and nothing is written" with scenari
     ending = "Would save 3 of 7 setting lines, changing 6 files. Add --write to do it."
     expect_report("rides", "{savings_table}\n\n{ending}")
     expect read_tree() == files
-  })
-}
-
-test "a file that isn't understood stops the run" with scenarios {
-  with_tree(small_tree(), () => {
-    write_file("rides/z.conf", "a = 1\na = 2\n")
-    expect_refusal("rides --write", 1, "z.conf:2: this key is already set in this file")
-    write_file("rides/a/b/c/d.conf", "")
-    expect_refusal("rides --write", 1, "a/b/c/d.conf: this is deeper than COUNTRY/CITY/ZONE.conf")
-    write_file("rides/z.conf", [0xff])
-    expect_refusal("rides --write", 2, "rides/z.conf: it isn't UTF-8 text")
-  })
-}
-
-test "a pin that a quote hides stops the run, and its line stays in both zones" with scenarios {
-  line = each(`s = "x" #keep @pin`, `s = "x"# @pin`, `s = 5" # @pin`)
-  zones = ["rides/c/t/a.conf", "rides/c/t/b.conf"]
-  with_tree(small_tree(), () => {
-    for zone in zones { write_file(zone, line) }
-    advice = "put it in a comment directly above the line"
-    expect_refusal("rides --write", 1, "c/t/a.conf:1: this @pin is part of the value: {advice}")
-    for zone in zones { expect read_file(zone) == line }
-    expect read_file("rides/c/t.conf") is none
-  })
-}
-
-test "a missing or empty tree is an error" with scenarios {
-  with_tree(small_tree(), () => {
-    write_file("other/README", "")
-    expect_refusal("other", 2, "other: there are no .conf files")
-    expect_refusal("nowhere", 2, "nowhere: no such file or folder")
   })
 }
 
@@ -128,88 +115,6 @@ test "--write changes the files, and then there's nothing left to save" with sce
 
     expect_report("rides --write", nothing_left)
   })
-}
-
-test "--diff shows each change" with scenarios {
-  with_tree(small_tree(), () => {
-    write_file("small/us/la.conf", "fee = 3\n")
-    write_file("small/us/sf.conf", "fee = 3\ntip = 1\n")
-    expected = """
-      --- /dev/null
-      +++ b/us.conf
-      @@ -0,0 +1 @@
-      +fee = 3
-      --- a/us/la.conf
-      +++ b/us/la.conf
-      @@ -1 +0,0 @@
-      -fee = 3
-      --- a/us/sf.conf
-      +++ b/us/sf.conf
-      @@ -1,2 +1 @@
-      -fee = 3
-       tip = 1
-      Setting  Before  After  Saved
-      fee           2      1      1
-
-      Would save 1 of 3 setting lines, changing 3 files. Add --write to do it.
-      """
-
-    expect_report("small --diff", expected)
-  })
-}
-
-fn expect_one_merge(files: [(Str, Str)], key: Str, line_count: Int) {
-  with_tree(files_of(files), () => {
-    expected = """
-      Setting  Before  After  Saved
-      {key.pad_end(7)}       2      1      1
-
-      Would save 1 of {line_count} setting lines, changing 3 files. Add --write to do it.
-      """
-
-    expect_report("rides", expected)
-  })
-}
-
-test "a # between spaces starts a comment, unless it's quoted" with scenarios {
-  jfk = "sign = Gate # 4\ndoor = \"Gate # 4\"\n"
-  lga = "sign = Gate # 5\ndoor = \"Gate # 5\"\n"
-  expect_one_merge([("us/nyc/jfk.conf", jfk), ("us/nyc/lga.conf", lga)], "sign", 4)
-}
-
-test "@pin pins nothing in a value, or late in a comment that's above no setting" with scenarios {
-  (jfk, lga) = ("# legal: @pin\n\nfee = 1 @pin\n", "fee = 1 @pin\n")
-  expect_one_merge([("us/nyc/jfk.conf", jfk), ("us/nyc/lga.conf", lga)], "fee", 2)
-}
-
-test "a folder with no settings file in it or beside it isn't a city" with scenarios {
-  expect_one_merge(
-    [
-      ("us/la/lax.conf", "unit = mi\n"),
-      ("us/nyc/jfk.conf", "unit = mi\n"),
-      ("us/docs/about.txt", "Our US cities.\n"),
-    ],
-    "unit",
-    2,
-  )
-}
-
-// What has to follow the total. `shortest` is what a further run with --unset left.
-fn expected_ending(before: Files, after: Files, shortest: Files) -> Text {
-  missed = samples.keys.sum(key => lines_of(after, key).size - lines_of(shortest, key).size)
-  if missed == 1 { return "{one_more}\n" }
-  if missed != 0 {
-    return "With --unset, {missed} more setting lines would be saved.\n"
-  }
-
-  var rows = ""
-  for name in after.keys().sorted() {
-    for key in unset_keys(after[name]).sorted() {
-      if not unset_keys(before.get(name) else "").has(key) { rows += "{name}: {key}\n" }
-    }
-  }
-
-  if rows == "" { "" } else { "\nNew unset lines:\n{rows}" }
 }
 
 test "every number in the report is borne out by the files on the disk" (seed: u64) with scenarios {
@@ -238,35 +143,5 @@ test "every number in the report is borne out by the files on the disk" (seed: u
     changed = after.count((name, text) => sample.files.get(name) != text)
     numbers: List<Int> = if changed == 0 { [total] } else { [saved, total, changed] }
     expect printed[printed.size - 1].filter_map(word => word.to_int()) == numbers
-  })
-}
-
-test "a comment or a pin is found after José's apostrophe" with scenarios {
-  files = files_of([
-    ("us/nyc/jfk.conf", "m = José's corner # why\n"),
-    ("us/nyc/lga.conf", "m = José's corner\n"),
-    ("us/nyc/soho.conf", "m = José's corner # @pin\n"),
-  ])
-
-  with_tree(files, () => {
-    expected = """
-      Setting  Before  After  Saved
-      m             3      2      1
-
-      Saved 1 of 3 setting lines, changing 3 files.
-      """
-
-    expect_report("rides --write", expected)
-    expect read_file("rides/us/nyc.conf") == files["us/nyc/jfk.conf"]
-    expect read_file("rides/us/nyc/soho.conf") == files["us/nyc/soho.conf"]
-  })
-}
-
-test "--diff names a file that isn't UTF-8 by its real bytes" with scenarios {
-  name = "br/s{system.decode_file_name([0xe3])}o.conf"
-  files = files_of([("br.conf", "unit = km\n"), (name[..], "unit = km\n")])
-  with_tree(files, () => {
-    expect run_command("rides --diff").stdout.lines()[..2]
-      == [`--- "a/br/s\343o.conf"`, `+++ "b/br/s\343o.conf"`]
   })
 }

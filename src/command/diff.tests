@@ -1,0 +1,42 @@
+// What --diff prints.
+import system
+import server/scenarios { run_command, write_file }
+import ../helpers { files_of }
+import ../main { expect_report, small_tree, with_tree }
+
+test "--diff shows each change" with scenarios {
+  with_tree(small_tree(), () => {
+    write_file("small/us/la.conf", "fee = 3\n")
+    write_file("small/us/sf.conf", "fee = 3\ntip = 1\n")
+    expected = """
+      --- /dev/null
+      +++ b/us.conf
+      @@ -0,0 +1 @@
+      +fee = 3
+      --- a/us/la.conf
+      +++ b/us/la.conf
+      @@ -1 +0,0 @@
+      -fee = 3
+      --- a/us/sf.conf
+      +++ b/us/sf.conf
+      @@ -1,2 +1 @@
+      -fee = 3
+       tip = 1
+      Setting  Before  After  Saved
+      fee           2      1      1
+
+      Would save 1 of 3 setting lines, changing 3 files. Add --write to do it.
+      """
+
+    expect_report("small --diff", expected)
+  })
+}
+
+test "--diff names a file that isn't UTF-8 by its real bytes" with scenarios {
+  name = "br/s{system.decode_file_name([0xe3])}o.conf"
+  files = files_of([("br.conf", "unit = km\n"), (name[..], "unit = km\n")])
+  with_tree(files, () => {
+    expect run_command("rides --diff").stdout.lines()[..2]
+      == [`--- "a/br/s\343o.conf"`, `+++ "b/br/s\343o.conf"`]
+  })
+}
