@@ -1,13 +1,12 @@
 // What --diff prints.
 import system
-import server/scenarios { run_command, write_file }
+import server/scenarios { run_command }
 import ../helpers { files_of }
-import ../main { expect_report, small_tree, with_tree }
+import ../main { expect_report, with_tree }
 
 test "--diff shows each change" with scenarios {
-  with_tree(small_tree(), () => {
-    write_file("small/us/la.conf", "fee = 3\n")
-    write_file("small/us/sf.conf", "fee = 3\ntip = 1\n")
+  files = files_of([("us/la.conf", "fee = 3\n"), ("us/sf.conf", "fee = 3\ntip = 1\n")])
+  with_tree(files, () => {
     expected = """
       --- /dev/null
       +++ b/us.conf
@@ -28,7 +27,7 @@ test "--diff shows each change" with scenarios {
       Would save 1 of 3 setting lines, changing 3 files. Add --write to do it.
       """
 
-    expect_report("small --diff", expected)
+    expect_report("rides --diff", expected)
   })
 }
 

@@ -2,7 +2,7 @@
 import sim
 import server/scenarios { check_concurrent, read_file, run_command, write_file }
 import ../helpers { files_of, lines_of, model_settings, unset_keys }
-import ../main { expect_report, expect_sample_kept, small_tree, nothing_left, read_tree, with_tree }
+import ../main { expect_report, expect_sample_kept, nothing_left, read_tree, small_tree, with_tree }
 import ../samples { Sample }
 
 fn expect_nothing_lost() {

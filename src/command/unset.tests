@@ -1,8 +1,7 @@
 // Unset lines that are already there, and those that --unset adds.
 import server/scenarios { read_file, run_command, write_file }
 import ../helpers { files_of }
-import ../main { expect_refusal, expect_report, small_tree, one_more, read_tree, with_tree }
-import ../samples { Sample }
+import ../main { expect_refusal, expect_report, one_more, read_tree, small_tree, with_tree }
 import ../tree { Files }
 
 test "a value rises above an unset line that's there, and a needless one goes" with scenarios {
@@ -44,8 +43,7 @@ test "--unset lifts a value past a gap, and says where the gap is" with scenario
   zones: List<Text> = ["us/nyc/jfk", "us/nyc/lga", "us/nyc/soho", "us/nyc/pier"]
   var files: Files = Map.of(zones, zone => ("{zone}.conf", "{full}"))
   files["us/nyc/pier.conf"] = "unit = mi\n"
-  sample = Sample { files, zones }
-  with_tree(sample.files, () => {
+  with_tree(files, () => {
     without_option = """
       Setting  Before  After  Saved
       unit          4      1      3
