@@ -46,6 +46,19 @@ test "a run on a country's or a city's folder is refused, with any options" with
   })
 }
 
+test "a city's folder is refused for its own file, if its country has one too" with scenarios {
+  files = files_of([
+    ("us.conf", "unit = mi\n"),
+    ("us/nyc.conf", "toll = 9\n"),
+    ("us/nyc/pier.conf", "unset toll\n"),
+  ])
+
+  with_tree(files, () => {
+    expect run_command("rides/us/nyc --write") == inherits("rides/us/nyc", "rides/us/nyc.conf")
+    expect read_tree() == files
+  })
+}
+
 test "a country with no file of its own inherits nothing" with scenarios {
   zones = [("us/nyc/jfk.conf", "fee = 5\n"), ("us/nyc/lga.conf", "fee = 5\n")]
   with_tree(files_of(zones[..] + [("uk.conf", "fee = 2\n")]), () => {

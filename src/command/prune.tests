@@ -111,6 +111,31 @@ test "--prune keeps a file that has a comment, or is all there is of a zone" wit
   })
 }
 
+test "a file that's emptied counts as changed, whether --prune keeps it or not" with scenarios {
+  files = files_of([
+    ("us.conf", "unit = mi\n"),
+    ("us/bos.conf", "unit = mi\n"),
+    ("us/la.conf", "# Ask legal first.\n\nunit = mi\n"),
+    ("us/la/lax.conf", ""),
+    ("us/nyc.conf", "unit = mi\n"),
+    ("us/nyc/jfk.conf", ""),
+  ])
+
+  with_tree(files, () => {
+    expected = """
+      Setting  Before  After  Saved
+      unit          4      1      3
+
+      Saved 3 of 4 setting lines, changing 3 files.
+
+      Deleted files:
+      us/nyc.conf
+      """
+
+    expect_report("rides --prune --write", expected)
+  })
+}
+
 test "--prune only differs by the files that it lists, which are gone" (seed: u64) with scenarios {
   set_time_limit(120s)
   sample = samples.generate(seed)

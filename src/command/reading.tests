@@ -1,7 +1,7 @@
 // Which files a run reads, how it reads their lines, and which it refuses.
 import server/scenarios { read_file, write_file }
 import ../helpers { files_of }
-import ../main { expect_refusal, expect_report, small_tree, with_tree }
+import ../main { expect_refusal, expect_report, nothing_left, read_tree, small_tree, with_tree }
 
 fn expect_one_merge(files: [(Str, Str)], key: Str, line_count: Int) {
   with_tree(files_of(files), () => {
@@ -34,6 +34,28 @@ test "a folder with no settings file in it or beside it isn't a city" with scena
     "unit",
     2,
   )
+}
+
+test "countries, 3 and 3.0, hidden folders and backups give nothing to save" with scenarios {
+  files = files_of([
+    ("uk.conf", "unit = mi\n"),
+    ("us.conf", "unit = mi\n"),
+    ("us/nyc/jfk.conf", "fee = 3\n"),
+    ("us/nyc/lga.conf", "fee = 3.0\n"),
+    ("us/.old/x.conf", "not a setting\n"),
+  ])
+
+  with_tree(files, () => {
+    write_file("rides/us/nyc/jfk.conf.bak", "not a setting\n")
+    expect_report("rides --write", nothing_left)
+    expect read_tree() == files
+  })
+}
+
+test "a file below a zone stops even a run that only reads" with scenarios {
+  files = files_of([("us/nyc/jfk.conf", "fee = 5\n"), ("us/nyc/jfk/t4.conf", "fee = 5\n")])
+  message = "us/nyc/jfk/t4.conf: this is deeper than COUNTRY/CITY/ZONE.conf"
+  with_tree(files, () => expect_refusal("rides --diff", 1, message))
 }
 
 test "a file that isn't understood stops the run" with scenarios {
@@ -89,4 +111,14 @@ test "a pin that a quote hides stops the run, and its line stays in both zones" 
     for zone in zones { expect read_file(zone) == line }
     expect read_file("rides/c/t.conf") is none
   })
+}
+
+test "a pin that a blank line parts from its setting stops the run" with scenarios {
+  files = files_of([
+    ("us/nyc/jfk.conf", "tip = 1\n# @pin\n\nfee = 5\n"),
+    ("us/nyc/lga.conf", "fee = 5\n"),
+  ])
+
+  message = "us/nyc/jfk.conf:2: this @pin isn't directly above a setting"
+  with_tree(files, () => expect_refusal("rides --write", 1, message))
 }
