@@ -39,12 +39,12 @@ CheckedDrafts is Disk {
 
   fn draft(self, folder: OpenFile, name: [u8], overwrite: Overwrite, mode: Int?) -> Disk.draft {
     // No draft is handed on unless it passed the check.
-    claim if result is :ok(_) { has_all_allowed_access returned true }
+    claim if result is :ok(_) { retry_giving_access returned :made_no_difference }
 
     answer = Disk.draft(folder, name, overwrite, mode)
     :ok(draft) = answer else return answer
     reason = {
-      if has_all_allowed_access(draft, @original) { return answer }
+      if retry_giving_access(draft, @original) is :made_no_difference { return answer }
       FsError.other
     } catch e {
       e.reason
@@ -55,16 +55,19 @@ CheckedDrafts is Disk {
   }
 }
 
+type Retry = made_no_difference | changed_the_draft
+
 // A draft may only lack what this user isn't allowed to give it. So if another try changes it, the
 // first one met a disk error or a full quota.
-fn has_all_allowed_access(draft: OpenFile, original: Metadata) -> Bool {
+fn retry_giving_access(draft: OpenFile, original: Metadata) -> Retry {
   given = owners_and_mode(file_details.metadata_of(draft))
-  if given == owners_and_mode(original) { return true }
+  if given == owners_and_mode(original) { return :made_no_difference }
 
   give_if_allowed(draft, group: original.group)
   give_if_allowed(draft, user: original.user)
   give_if_allowed(draft, mode: original.mode & 0o777)
-  owners_and_mode(file_details.metadata_of(draft)) == given
+  retried = owners_and_mode(file_details.metadata_of(draft))
+  if retried == given { :made_no_difference } else { :changed_the_draft }
 }
 
 fn owners_and_mode(file: Metadata) -> (Int, Int, Int) { (file.user, file.group, file.mode & 0o777) }

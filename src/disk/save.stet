@@ -34,7 +34,7 @@ pub fn save(folder: io.Folder, audited: Audited, files: Files) {
     file_changes.save_many((edit batch) => {
       for write in wave {
         match write.replaces {
-          some(expected) => stage(folder, write, expected, edit batch)
+          some(expected) => queue_replacement(folder, write, expected, edit batch)
           none => create(folder, write, patterns[write.file])
         }
       }
@@ -42,7 +42,13 @@ pub fn save(folder: io.Folder, audited: Audited, files: Files) {
   }
 }
 
-fn stage(folder: io.Folder, write: Write, expected: Str, edit batch: file_changes.SaveBatch) {
+// The file is only replaced when the batch ends, along with the rest of its wave.
+fn queue_replacement(
+  folder: io.Folder,
+  write: Write,
+  expected: Str,
+  edit batch: file_changes.SaveBatch,
+) {
   check_unedited(folder, write.file, expected)
   folder.with_parent(write.file, (parent, name) => {
     original = file_details.metadata_in(parent, name) else fail parent.error(name, :changed)
