@@ -3,7 +3,7 @@ import ./document { Setting }
 import ./edits { Edits, with_comments_of }
 import ./layout { Layout, Line }
 import ./outline { Outline }
-import ./tree { PlaceId, max_comment_copies, max_comment_lines }
+import ./tree { PlaceId }
 
 // The lines that state one setting in one country.
 pub type Lines = Map<PlaceId, Setting>
@@ -18,10 +18,10 @@ data Suppliers {
 // Which lines take over from which. Comments follow the zones: an old line's are given to each
 // line that now supplies one of its zones.
 pub type Handover {
-  kept: Set<PlaceId> = Set(),
+  pub readonly kept: Set<PlaceId> = Set(),  // the old lines that stay
   used: Set<PlaceId> = Set(),  // the old lines that supplied a zone
   stranded: Set<PlaceId> = Set(),  // the old unset lines of a zone that now has no line
-  sources: Map<PlaceId, Set<PlaceId>> = Map(),  // for each line, its zones' old suppliers
+  pub readonly sources: Map<PlaceId, Set<PlaceId>> = Map(),  // each line's zones' old suppliers
 }
 
 pub fn Handover.new(country: Outline, was: Layout, now: Layout) -> Handover {
@@ -51,36 +51,6 @@ fn Handover.follow(edit self, part: Outline, was: Layout, now: Layout, above: Su
       none => @stranded.extend(suppliers.was)
     }
   }
-}
-
-// The old lines that have too many comments for the number of lines that would gain them.
-pub fn Handover.overcopied(self, lines: Lines) -> List<PlaceId> {
-  var heirs = Map<PlaceId, List<PlaceId>>()
-  for id, setting in lines {
-    if setting.comments.size > max_comment_lines and not setting.is_pinned { heirs[id] = [] }
-  }
-
-  for heir, sources in @sources {
-    for source in sources {
-      if source != heir and edit heirs.get(source) is some(found) { found.push(heir) }
-    }
-  }
-
-  heirs.keys().filter(source => @too_many_gain(lines[source], heirs[source], lines))
-}
-
-// A line that stays gains nothing if it has the comments already.
-fn Handover.too_many_gain(self, source: Setting, heirs: [PlaceId], lines: Lines) -> Bool {
-  if heirs.size <= max_comment_copies { return false }
-
-  donors = [source]
-  var copies = 0
-  for id in heirs {
-    if not @kept.has(id) or with_comments_of(lines[id], donors) != lines[id] { copies += 1 }
-    if copies > max_comment_copies { return true }
-  }
-
-  false
 }
 
 pub fn Handover.add_edits(self, key: Str, lines: Lines, edit edits: List<Edits>) {

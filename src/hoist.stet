@@ -1,11 +1,11 @@
 // Rearranges every setting in a tree, and works out the edits that each file needs.
-import system
+import ./comment_limit { Overruns }
 import ./edits { Edits }
 import ./handover { Handover, Lines }
 import ./layout { Layout, Line, Value }
 import ./outline { Outline, outline }
 import ./rearrange { rearranged, shorter_with_unsets }
-import ./tree { BadFile, PlaceId, Tree }
+import ./tree { PlaceId, Tree }
 
 // How many lines state a setting, in the whole tree.
 pub data Tally { before: Int = 0, after: Int = 0 }
@@ -14,29 +14,22 @@ pub data Tally { before: Int = 0, after: Int = 0 }
 pub data Hoisting {
   edits: List<Edits>,
   tallies: Map<Text, Tally> = Map(),
-  missed_lines: Int = 0,                        // how many more lines new unset lines would save
-  overcopied: Map<PlaceId, Set<Text>> = Map(),  // the keys whose comments would multiply
+  missed_lines: Int = 0,  // how many more lines new unset lines would save
 }
 
 // `may_unset` allows new unset lines.
 pub fn hoist(tree: Tree, may_unset: Bool = false) -> Hoisting {
   var hoisting = Hoisting { edits: List.filled(tree.places.size, Edits {}) }
+  var overruns = Overruns()
   for country in tree.countries {
     var by_key = Map<Str, Lines>()
     collect_lines(tree, country, edit by_key)
     for key, lines in by_key {
-      hoisting.add_setting(key, outline(tree, country, lines), lines, may_unset)
+      hoisting.add_setting(key, outline(tree, country, lines), lines, may_unset, edit overruns)
     }
   }
 
-  first = hoisting.overcopied.keys().min_by(id => system.raw_name_bytes(tree.places[id].file))
-  if first is some(id) {
-    place = tree.places[id]
-    line_number = place.document.first_line_of(hoisting.overcopied[id])
-      else panic("these keys came from this file")
-    fail BadFile.too_many_comments(place.file, line_number)
-  }
-
+  overruns.refuse_any(tree)
   hoisting
 }
 
@@ -50,7 +43,14 @@ fn collect_lines(tree: Tree, id: PlaceId, edit by_key: Map<Str, Lines>) {
   for child in tree.places[id].children { collect_lines(tree, child, edit by_key) }
 }
 
-fn Hoisting.add_setting(edit self, key: Str, country: Outline, lines: Lines, may_unset: Bool) {
+fn Hoisting.add_setting(
+  edit self,
+  key: Str,
+  country: Outline,
+  lines: Lines,
+  may_unset: Bool,
+  edit overruns: Overruns,
+) {
   from key, lines
 
   var values = Map<Str, Value>()
@@ -60,8 +60,8 @@ fn Hoisting.add_setting(edit self, key: Str, country: Outline, lines: Lines, may
     handover = Handover(country, was, now)
 
     // This comes before any comment is copied, since the copies may not fit in memory.
-    for id in handover.overcopied(lines) { @overcopied.get_or_insert(id, Set()).add(key) }
-    if @overcopied.is_empty() { handover.add_edits(key, lines, edit @edits) }
+    overruns.gather(key, lines, handover)
+    if overruns.is_empty() { handover.add_edits(key, lines, edit @edits) }
   }
 
   line_count = now.line_count()

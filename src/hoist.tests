@@ -1,4 +1,5 @@
 import random
+import ./comment_limit { TooManyComments }
 import ./helpers { files_of }
 
 // `changed` lists just the files that are edited.
@@ -162,7 +163,7 @@ test "a line that stays only counts toward the limit on copies if it gains a com
   var files = files_of([("c/t.conf", explained[..])])
   for n in 0..21 { files["c/t/a{n}.conf"] = "fee = 5\n" }
   for n in 0..30 { files["c/t/b{n}.conf"] = "fee = 6\n" }
-  expect hoist(tree.parse(files)) fails BadFile.too_many_comments("c/t.conf", 22)
+  expect hoist(tree.parse(files)) fails TooManyComments { file: "c/t.conf", line_number: 22 }
 
   files["c/t/a0.conf"] = explained
   expect hoist(tree.parse(files)).tallies.get("fee") == Tally { before: 52, after: 22 }
@@ -207,13 +208,14 @@ test "the places that an outline leaves out make no difference to any edit" (see
     files = sparse_country(edit rng)
     parsed = tree.parse(files)
     country = parsed.countries[0]
-    var by_key = Map<Str, Lines>()
+    var by_key = Map<Str, Lines>(), overruns = Overruns()
     var expected = Hoisting { edits: List.filled(parsed.places.size, Edits {}) }
     collect_lines(parsed, country, edit by_key)
     for key, lines in by_key {
-      expected.add_setting(key, whole_outline(parsed, country), lines, may_unset)
+      expected.add_setting(key, whole_outline(parsed, country), lines, may_unset, edit overruns)
     }
 
+    expect overruns.is_empty()
     expect hoist(parsed, may_unset) == expected
   }
 }

@@ -3,6 +3,7 @@ import cli
 import io
 import system
 import ./audit { Harm }
+import ./comment_limit { TooManyComments }
 import ./disk { GroupRefused }
 import ./plan { Plan }
 import ./prune
@@ -125,6 +126,7 @@ fn main() -> u8 {
   run(options) catch failure {
     return match failure {
       BadFile(bad) => stop(1, bad.message())
+      TooManyComments(refused) => stop(1, refused.message())
       io.Error(e) => stop(2, e.unquoted())
       Failure(:no_files(folder)) => stop(2, "{folder}: there are no {tree.extension} files")
       Failure(:inherits(folder, file)) =>

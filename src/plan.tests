@@ -1,9 +1,10 @@
 // Holds the text that would be written for generated trees against each rule.
 import random
 import system
+import ./comment_limit { TooManyComments }
 import ./helpers { expect_zone_kept, lines_of, model_file, pinned_lines, unset_keys }
 import ./samples { Sample, countries, generate, keys }
-import ./tree { BadFile, Files }
+import ./tree { Files }
 
 const seed_count = 1000
 
@@ -245,8 +246,8 @@ test "a run is refused just if over 20 comment lines would reach over 20 other l
 
     if too_long.first() is some((file, line_number)) {
       refusals += 1
-      _ = for_files(files, may_unset) catch BadFile(bad) {
-        expect bad.message().starts_with("{file}:{line_number}: this setting has more than 20")
+      _ = for_files(files, may_unset) catch TooManyComments(refused) {
+        expect refused.message().starts_with("{file}:{line_number}: this setting has more than 20")
         continue
       }
 

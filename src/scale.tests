@@ -2,9 +2,10 @@
 // place and each key together would go far past these limits.
 import tasks
 import ./audit
+import ./comment_limit { TooManyComments }
 import ./hoist { Tally }
 import ./plan
-import ./tree { BadFile, Files }
+import ./tree { Files }
 
 const large = 20_000
 
@@ -65,5 +66,5 @@ test "refusing to give each of many zones all of their gathered comments is chea
   for wave in plan.for_files(files).waves { plan.apply(wave, edit files) }
   for n in 0..large * 3 / 5 { files["c/t/{n}.conf"] = "fee = 6\n" }
 
-  expect audited_tallies(files) fails BadFile.too_many_comments("c/t.conf", large)
+  expect audited_tallies(files) fails TooManyComments { file: "c/t.conf", line_number: large }
 }

@@ -23,24 +23,12 @@ pub data Place {
 
 pub data Tree { places: List<Place> = [], countries: List<PlaceId> = [] }
 
-// A line that has more than `max_comment_lines` above it may give its comments to at most
-// `max_comment_copies` other lines.
-pub const max_comment_lines = 20
-pub const max_comment_copies = 20
-
-pub type BadFile =
-  | too_deep(file: Text)
-  | syntax(file: Text, line_number: Int, mistake: Mistake)
-  | too_many_comments(file: Text, line_number: Int)
+pub type BadFile = too_deep(file: Text) | syntax(file: Text, line_number: Int, mistake: Mistake)
 
 pub fn BadFile.message(self) -> Text {
   match self {
     :too_deep(file) => "{file}: this is deeper than COUNTRY/CITY/ZONE{extension}"
     :syntax(file, line_number, mistake) => "{file}:{line_number}: {mistake.message}"
-    :too_many_comments(file, line_number) =>
-      "{file}:{line_number}: this setting has more than {max_comment_lines} comment lines, "
-        + "which would go to more than {max_comment_copies} other lines: "
-        + "shorten the comments, or put a blank line below them"
   }
 }
 
