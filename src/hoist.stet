@@ -17,6 +17,13 @@ pub data Hoisting {
   missed_lines: Int = 0,  // how many more lines new unset lines would save
 }
 
+// What becomes of one setting in one country.
+data Outcome {
+  tally: Tally,
+  missed_lines: Int,
+  handover: Handover?,  // none if the setting is left alone
+}
+
 // `may_unset` allows new unset lines.
 pub fn hoist(tree: Tree, may_unset: Bool = false) -> Hoisting {
   var hoisting = Hoisting { edits: List.filled(tree.places.size, Edits {}) }
@@ -25,7 +32,13 @@ pub fn hoist(tree: Tree, may_unset: Bool = false) -> Hoisting {
     var by_key = Map<Str, Lines>()
     collect_lines(tree, country, edit by_key)
     for key, lines in by_key {
-      hoisting.add_setting(key, outline(tree, country, lines), lines, may_unset, edit overruns)
+      outcome = lay_out(outline(tree, country, lines), lines, may_unset)
+      hoisting.count(key, outcome)
+      handover = outcome.handover else continue
+
+      // This comes before any comment is copied, since the copies may not fit in memory.
+      overruns.gather(key, lines, handover)
+      if overruns.is_empty() { handover.add_edits(key, lines, edit hoisting.edits) }
     }
   }
 
@@ -43,35 +56,28 @@ fn collect_lines(tree: Tree, id: PlaceId, edit by_key: Map<Str, Lines>) {
   for child in tree.places[id].children { collect_lines(tree, child, edit by_key) }
 }
 
-fn Hoisting.add_setting(
-  edit self,
-  key: Str,
-  country: Outline,
-  lines: Lines,
-  may_unset: Bool,
-  edit overruns: Overruns,
-) {
-  from key, lines
-
+fn lay_out(country: Outline, lines: Lines, may_unset: Bool) -> Outcome {
   var values = Map<Str, Value>()
   was = layout_of(country, lines, edit values)
   now = rearranged(was, may_unset)
-  if now != was {
-    handover = Handover(country, was, now)
-
-    // This comes before any comment is copied, since the copies may not fit in memory.
-    overruns.gather(key, lines, handover)
-    if overruns.is_empty() { handover.add_edits(key, lines, edit @edits) }
+  Outcome {
+    tally: Tally { before: lines.size, after: now.line_count() },
+    missed_lines: if may_unset { 0 } else { lines_that_unsets_save(was, now) },
+    handover: if now == was { none } else { Handover(country, was, now) },
   }
+}
 
-  line_count = now.line_count()
-  if not may_unset and shorter_with_unsets(was, now) is some(shorter) {
-    @missed_lines += line_count - shorter.line_count()
-  }
+// `now` is the best layout that has no new unset lines.
+fn lines_that_unsets_save(was: Layout, now: Layout) -> Int {
+  shorter = shorter_with_unsets(was, now) else return 0
+  now.line_count() - shorter.line_count()
+}
 
+fn Hoisting.count(edit self, key: Str, outcome: Outcome) {
   edit tally = @tallies.get_or_insert(key, Tally {})
-  tally.before += lines.size
-  tally.after += line_count
+  tally.before += outcome.tally.before
+  tally.after += outcome.tally.after
+  @missed_lines += outcome.missed_lines
 }
 
 fn layout_of(part: Outline, lines: Lines, edit values: Map<Str, Value>) -> Layout {

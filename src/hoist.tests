@@ -208,14 +208,15 @@ test "the places that an outline leaves out make no difference to any edit" (see
     files = sparse_country(edit rng)
     parsed = tree.parse(files)
     country = parsed.countries[0]
-    var by_key = Map<Str, Lines>(), overruns = Overruns()
+    var by_key = Map<Str, Lines>()
     var expected = Hoisting { edits: List.filled(parsed.places.size, Edits {}) }
     collect_lines(parsed, country, edit by_key)
     for key, lines in by_key {
-      expected.add_setting(key, whole_outline(parsed, country), lines, may_unset, edit overruns)
+      outcome = lay_out(whole_outline(parsed, country), lines, may_unset)
+      expected.count(key, outcome)
+      if outcome.handover is some(handover) { handover.add_edits(key, lines, edit expected.edits) }
     }
 
-    expect overruns.is_empty()
     expect hoist(parsed, may_unset) == expected
   }
 }
