@@ -123,46 +123,67 @@ fn count_lines(files: Files, changed: Files) -> Map<Text, Tally> {
   tallies
 }
 
-// These rules have to hold wherever saving stops.
+// The zones at or below each place.
+type ZonesByPlace = Map<Str, List<Str>>
+
+// Checks that the waves lose no setting, pin or comment.
 fn check_waves(files: Files, waves: [Wave]) {
   var before = Snapshot.new()
   for file, text in files { _ = read_into(edit before, file, text) }
 
   zones_by_place = before.zones_by_place()
   var now = copy before, stranded: Stranded = Map()
+
+  // This has to hold wherever saving stops, so it's checked after each write.
   for wave in waves {
-    var handed_on: HandedOn = Set()
-    for write in wave {
-      // At one level, a zone depends on just one file, so the order within a wave can't matter.
-      if write.file.count("/") != wave[0].file.count("/") { fail Harm.mixed_levels(write.file) }
-
-      place = write.file.trim_suffix(extension)
-      zones = zones_by_place.get(place) else fail Harm.zone_changed(place)
-      changed_keys = read_into(edit now, write.file, write.text)
-
-      // For any other zone or key, all is as it was when it was last checked.
-      for_each_zone(zones, changed_keys, before, now, (zone, keys) => {
-        (old_files, new_files) = (before.lineage(zone), now.lineage(zone))
-        for key in keys {
-          check_zone(zone, key, old_files, new_files, edit handed_on, edit stranded)
-        }
-      })
-    }
+    check_zones_through(wave, zones_by_place, before, edit now, edit stranded)
   }
 
+  // This only has to hold in the end, since a zone's last line may go in the last wave.
+  check_stranded_zones(stranded, now)
+
+  // This has to hold wherever saving stops too, but needs all of `stranded` first.
+  for wave in waves {
+    for write in wave {
+      check_what_stays(write, files, before, zones_by_place, stranded)
+    }
+  }
+}
+
+// Makes each of a wave's writes in `now`, and checks the zones that it may have harmed.
+fn check_zones_through(
+  wave: [Write],
+  zones_by_place: ZonesByPlace,
+  before: Snapshot,
+  edit now: Snapshot,
+  edit stranded: Stranded,
+) {
+  from wave
+
+  var handed_on: HandedOn = Set()
+  for write in wave {
+    // At one level, a zone depends on just one file, so the order within a wave can't matter.
+    if write.file.count("/") != wave[0].file.count("/") { fail Harm.mixed_levels(write.file) }
+
+    place = write.file.trim_suffix(extension)
+    zones = zones_by_place.get(place) else fail Harm.zone_changed(place)
+    changed_keys = read_into(edit now, write.file, write.text)
+
+    // For any other zone or key, all is as it was when it was last checked.
+    for_each_zone(zones, changed_keys, before, now, (zone, keys) => {
+      (old_files, new_files) = (before.lineage(zone), now.lineage(zone))
+      for key in keys {
+        check_zone(zone, key, old_files, new_files, edit handed_on, edit stranded)
+      }
+    })
+  }
+}
+
+// A zone may only do without an unset line's comments if it ends up with no line for the key.
+fn check_stranded_zones(stranded: Stranded, after: Snapshot) {
   for (place, key), zones in stranded {
-    if zones.any(zone => not now.lineage(zone).stating(key).is_empty()) {
+    if zones.any(zone => not after.lineage(zone).stating(key).is_empty()) {
       fail Harm.comment_lost(place + extension)
-    }
-  }
-
-  for wave in waves {
-    for write in wave {
-      place = write.file.trim_suffix(extension)
-      used = used_comments(before, place, zones_by_place[place])
-      check_what_stays(write, files.get(write.file) else "", key => {
-        used.has(key) and not stranded.has((place, key))
-      })
     }
   }
 }
@@ -215,13 +236,24 @@ fn read_into(edit places: Snapshot, file: Str, text: Str) -> List<Text> {
 }
 
 // A file keeps its pinned lines, and all of its comments but those that travel with a key.
-fn check_what_stays(write: Write, original: Str, is_traveling: fn(Str) -> Bool) {
-  (was, now) = (skim(original), skim(write.text))
+fn check_what_stays(
+  write: Write,
+  files: Files,
+  before: Snapshot,
+  zones_by_place: ZonesByPlace,
+  stranded: Stranded,
+) {
+  (was, now) = (skim(files.get(write.file) else ""), skim(write.text))
   if pinned_lines(now.entries) != pinned_lines(was.entries) { fail Harm.pin_changed(write.file) }
 
+  place = write.file.trim_suffix(extension)
+  used = used_comments(before, place, zones_by_place[place])
   var staying = List<Str>()
   for entry in was.entries {
-    if not entry.looks_commented() or is_traveling(entry.key) { continue }
+    if not entry.looks_commented() { continue }
+
+    is_traveling = used.has(entry.key) and not stranded.has((place, entry.key))
+    if is_traveling { continue }
     staying.extend(entry.above)
     staying.push(entry.line)
   }
