@@ -3,7 +3,7 @@
 import ./hoist { Tally }
 import ./plan { Wave, Write }
 import ./skim { Entry, is_comment, skim, unset_keys }
-import ./snapshot { Lineage, Snapshot }
+import ./snapshot { Lineage, Snapshot, Stated }
 import ./tree { Files, extension }
 
 // Only `audit` can make one of these.
@@ -126,6 +126,18 @@ fn count_lines(files: Files, changed: Files) -> Map<Text, Tally> {
 // The zones at or below each place.
 type ZonesByPlace = Map<Str, List<Str>>
 
+// By the place and key of an old unset line, the zones that its comments didn't follow. Those have
+// to end up with no line for the key, and the comments have to stay in their file.
+type Stranded = Map<(Text, Text), List<Text>>
+
+// An old line whose comments were found on a new one. A parent's line may have a comment from each
+// of its zones, so the two are compared only once in a wave.
+data HandedOn { key: Text, old_place: Text, new_place: Text }
+
+fn HandedOn.new(key: Str, source: Stated, heir: Stated) -> HandedOn {
+  HandedOn { key, old_place: source.place, new_place: heir.place }
+}
+
 // Checks that the waves lose no setting, pin or comment.
 fn check_waves(files: Files, waves: [Wave]) {
   var before = Snapshot.new()
@@ -160,7 +172,7 @@ fn check_zones_through(
 ) {
   from wave
 
-  var handed_on: HandedOn = Set()
+  var handed_on = Set<HandedOn>()
   for write in wave {
     // At one level, a zone depends on just one file, so the order within a wave can't matter.
     if write.file.count("/") != wave[0].file.count("/") { fail Harm.mixed_levels(write.file) }
@@ -173,9 +185,46 @@ fn check_zones_through(
     for_each_zone(zones, changed_keys, before, now, (zone, keys) => {
       (old_files, new_files) = (before.lineage(zone), now.lineage(zone))
       for key in keys {
-        check_zone(zone, key, old_files, new_files, edit handed_on, edit stranded)
+        check_value_kept(zone, key, old_files, new_files)
+        check_comments_followed(zone, key, old_files, new_files, edit handed_on, edit stranded)
       }
     })
+  }
+}
+
+// The audit's main check.
+fn check_value_kept(zone: Str, key: Str, before: Lineage, now: Lineage) {
+  if now.value(key) != before.value(key) { fail Harm.zone_changed(zone) }
+}
+
+// The line that now gives the zone its value has the comments of the line that used to. Those of a
+// line that the zone had a copy of are on some line with that value, in the zone or above it.
+fn check_comments_followed(
+  zone: Str,
+  key: Str,
+  before: Lineage,
+  now: Lineage,
+  edit handed_on: Set<HandedOn>,
+  edit stranded: Stranded,
+) {
+  for distance, source in before.sources(key) {
+    wanted = source.comments.get(key) else continue
+    var heirs = now.stating(key)
+    if distance == 0 { heirs.truncate(1) }
+    is_shared = source.place != zone
+    if is_shared and heirs.any(heir => handed_on.has(HandedOn(key, source, heir))) { continue }
+
+    value = source.values[key]
+    heir = heirs.first_where(file => {
+      file.values[key] == value and file.comments.get(key)?.has_all(wanted) == true
+    }) else {
+      may_stay = value is none and (distance > 0 or heirs.is_empty())
+      if not may_stay { fail Harm.comment_lost(source.place + extension) }
+      stranded.get_or_insert((source.place, key), []).push(zone)
+      continue
+    }
+
+    if is_shared { handed_on.add(HandedOn(key, source, heir)) }
   }
 }
 
@@ -276,45 +325,4 @@ fn has_in_order(lines: [Str], wanted: [Str]) -> Bool {
   }
 
   found == wanted.size
-}
-
-// The places of an old line and of a new one that was found to have its comments, and their key.
-// A parent's line may have a comment from each of its zones, so it's compared only once in a wave.
-type HandedOn = Set<(Text, Text, Text)>
-
-// By the place and key of an old unset line, the zones that its comments didn't follow. Those have
-// to end up with no line for the key, and the comments have to stay in their file.
-type Stranded = Map<(Text, Text), List<Text>>
-
-fn check_zone(
-  zone: Str,
-  key: Str,
-  before: Lineage,
-  now: Lineage,
-  edit handed_on: HandedOn,
-  edit stranded: Stranded,
-) {
-  value = before.value(key)
-  if now.value(key) != value { fail Harm.zone_changed(zone) }
-
-  // The line that now gives the zone its value has the comments of the line that used to. Those of
-  // a line that the zone had a copy of are on some line with that value, in the zone or above it.
-  for distance, source in before.sources(key) {
-    wanted = source.comments.get(key) else continue
-    var heirs = now.stating(key)
-    if distance == 0 { heirs.truncate(1) }
-    is_shared = source.place != zone
-    if is_shared and heirs.any(heir => handed_on.has((source.place, heir.place, key))) { continue }
-
-    heir = heirs.first_where(file => {
-      file.values[key] == value and file.comments.get(key)?.has_all(wanted) == true
-    }) else {
-      may_stay = value is none and (distance > 0 or heirs.is_empty())
-      if not may_stay { fail Harm.comment_lost(source.place + extension) }
-      stranded.get_or_insert((source.place, key), []).push(zone)
-      continue
-    }
-
-    if is_shared { handed_on.add((source.place, heir.place, key)) }
-  }
 }
