@@ -86,22 +86,28 @@ fn newly_unset_keys(files: Files, file: Str, text: Str) -> Set<Str> {
 
 // If any of a setting's lines or comments differ, its country has to be left with fewer lines.
 fn check_savings(files: Files, changed: Files) {
-  var saved = Map<(Str, Str), Int>()
+  // By country and key, this counts the lines that differ. One that was edited counts on both
+  // sides.
+  var differing = Map<(Str, Str), Tally>()
   for file, text in changed {
     country = file.trim_suffix(extension).cut('/').0
     var was = Map.of(skim(files.get(file) else "").entries, entry => (entry.key, copy entry))
     for entry in skim(text).entries {
-      match was.swap_remove(entry.key) {
-        none => saved.get_or_insert((country, entry.key), 0) -= 1
-        some(original) => if original != entry { _ = saved.get_or_insert((country, entry.key), 0) }
-      }
+      original = was.swap_remove(entry.key)
+      if original == entry { continue }
+
+      edit lines = differing.get_or_insert((country, entry.key), Tally {})
+      if original is not none { lines.before += 1 }
+      lines.after += 1
     }
 
-    for key, _ in was { saved.increment((country, key)) }
+    for deleted_key, _ in was {
+      differing.get_or_insert((country, deleted_key), Tally {}).before += 1
+    }
   }
 
-  for (country, key), lines in saved {
-    if lines <= 0 { fail Harm.no_saving(country, key) }
+  for (country, key), lines in differing {
+    if lines.after >= lines.before { fail Harm.no_saving(country, key) }
   }
 }
 
