@@ -1,5 +1,6 @@
 import random
 import ./comment_limit { TooManyComments }
+import ./document
 import ./helpers { files_of }
 
 // `changed` lists just the files that are edited.
@@ -127,6 +128,21 @@ test "an unset line's comments stay for one zone, and also follow another" {
       ("c/t/d.conf", ""),
     ],
   )
+}
+
+test "a new unset line that takes over from no line comes after the file's other new lines" {
+  // The first file's key is hoisted first, so the unset line is the first to be planned.
+  files = files_of([
+    ("c/p.conf", "fee = 3\n"),
+    ("c/q.conf", "fee = 3\n"),
+    ("c/r.conf", "fee = 3\n"),
+    ("c/t/a.conf", "tip = 1\n"),
+    ("c/t/b.conf", "tip = 1\n"),
+  ])
+
+  parsed = tree.parse(files)
+  city = parsed.places.find_where(place => place.file == "c/t.conf") else panic("it has zones")
+  expect hoist(parsed, true).edits[city].apply(document.Document {}) == "tip = 1\nunset fee\n"
 }
 
 test "an unset line isn't the empty value" {

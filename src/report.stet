@@ -91,6 +91,13 @@ pub fn changes(files: Files, changed: Files, deleted: Files) -> List<u8> {
   patch
 }
 
+test "the diff goes in order of text, so a byte that isn't UTF-8 comes after é" {
+  not_utf8 = "c/{system.decode_file_name([0x80])}"
+  created: Files = Map.of([not_utf8[..], "c/é", "c/t"], file => ("{file}", "fee = 3\n"))
+  expect changes(Map(), created, Map()).utf8_lossy().lines().filter(line => line.starts_with("+++"))
+    == ["+++ b/c/t", "+++ b/c/é", `+++ "b/c/\200"`]
+}
+
 // Quotes an unusual name as C does, which is how patch and git expect it.
 fn header_name(name: Str) -> Text {
   var escaped = ""
