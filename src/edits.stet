@@ -1,17 +1,24 @@
 // The changes to one file, and the text that they produce.
 import ./document { Document, Setting, byte_order_mark, is_comment }
 
+// A line to write, and the comment lines that go directly above it.
+pub data NewLine { comments: List<Str> = [], text: Text, goes_last: Bool = false }
+
+pub fn line_for(setting: Setting) -> NewLine {
+  NewLine { comments: setting.comments, text: setting.statement + setting.remark }
+}
+
+// An unset line that takes over from no line. It goes after the other lines that its file gains.
+pub fn bare_unset(key: Str) -> NewLine { NewLine { text: "unset {key}", goes_last: true } }
+
 // Each part is by key.
 pub data Edits {
-  stated: Map<Str, Setting> = Map(),  // lines to add, or to put in place of the file's own
-  bare_unsets: Set<Str> = Set(),      // unset lines to add, which take over from no line
+  stated: Map<Str, NewLine> = Map(),  // lines to add, or to put in place of the file's own
   removed: Set<Str> = Set(),
   unused: Set<Str> = Set(),  // removed or replaced lines whose comments have to stay in the file
 }
 
-pub fn Edits.is_empty(self) -> Bool {
-  @stated.is_empty() and @bare_unsets.is_empty() and @removed.is_empty()
-}
+pub fn Edits.is_empty(self) -> Bool { @stated.is_empty() and @removed.is_empty() }
 
 pub fn Edits.apply(self, original: Document) -> Text {
   var lines = List<Text>(), written = Set<Str>(), follows_removal = false
@@ -30,10 +37,10 @@ pub fn Edits.apply(self, original: Document) -> Text {
         }
 
         if @stated.get(setting.key) is some(replacement) {
-          add_setting(edit lines, replacement)
+          add_line(edit lines, replacement)
           written.add(setting.key)
         } else if not follows_removal {
-          add_setting(edit lines, setting)
+          add_line(edit lines, line_for(setting))
         }
       }
     }
@@ -41,12 +48,9 @@ pub fn Edits.apply(self, original: Document) -> Text {
 
   while follows_removal and not lines.is_empty() and ends_with_gap(lines) { _ = lines.pop() }
 
-  for key, setting in @stated {
-    if not written.has(key) { add_at_end(edit lines, setting) }
-  }
-
-  for key in @bare_unsets {
-    add_at_end(edit lines, Setting { key, value: none, statement: "unset {key}" })
+  added = @stated.keys().filter(key => not written.has(key))
+  for key in added.sorted_by(new_key => @stated[new_key].goes_last) {
+    add_at_end(edit lines, @stated[key])
   }
 
   var text: Text = if original.has_byte_order_mark { byte_order_mark } else { "" }
@@ -56,18 +60,18 @@ pub fn Edits.apply(self, original: Document) -> Text {
 
 fn ends_with_gap(lines: [Text]) -> Bool { lines.last()?.is_blank() else true }
 
-fn add_at_end(edit lines: List<Text>, setting: Setting) {
-  // Without a gap, a comment that ends the file would become this setting's.
+fn add_at_end(edit lines: List<Text>, line: NewLine) {
+  // Without a gap, a comment that ends the file would become this line's.
   if not ends_with_gap(lines) {
-    if is_comment(lines[lines.size - 1]) or not setting.comments.is_empty() { lines.push("") }
+    if is_comment(lines[lines.size - 1]) or not line.comments.is_empty() { lines.push("") }
   }
 
-  add_setting(edit lines, setting)
+  add_line(edit lines, line)
 }
 
-fn add_setting(edit lines: List<Text>, setting: Setting) {
-  for comment in setting.comments { lines.push(comment) }
-  lines.push(setting.statement + setting.remark)
+fn add_line(edit lines: List<Text>, take line: NewLine) {
+  for comment in line.comments { lines.push(comment) }
+  lines.push(take line.text)
 }
 
 // Keeps a deleted line's comments, says what they were about, and parts them from the next line.

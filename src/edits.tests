@@ -5,7 +5,7 @@ fn setting(text: Str) -> Setting {
 
 fn edited(text: Str, state: [Str] = [], remove: [Str] = [], unused: [Str] = []) -> Text {
   var edits = Edits { removed: Set.of(remove), unused: Set.of(unused) }
-  for line in state { edits.stated[setting(line).key] = setting(line) }
+  for line in state { edits.stated[setting(line).key] = line_for(setting(line)) }
   edits.apply(document.parse(text))
 }
 

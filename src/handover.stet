@@ -1,6 +1,6 @@
 // Turns a setting's new layout into edits, in which each line has the comments that it inherits.
 import ./document { Setting }
-import ./edits { Edits, with_comments_of }
+import ./edits { Edits, bare_unset, line_for, with_comments_of }
 import ./layout { Layout, Line }
 import ./outline { Outline }
 import ./tree { PlaceId }
@@ -58,7 +58,7 @@ pub fn Handover.add_edits(self, key: Str, lines: Lines, edit edits: List<Edits>)
 
   for id, sources in @sources {
     if sources.is_empty() {
-      edits[id].bare_unsets.add(key)
+      edits[id].stated[key] = bare_unset(key)
       continue
     }
 
@@ -67,7 +67,7 @@ pub fn Handover.add_edits(self, key: Str, lines: Lines, edit edits: List<Edits>)
     // A pinned line's comments aren't copied, since they'd pin the copy.
     donors = sources.filter(source => source != id and not lines[source].is_pinned)
     setting = with_comments_of(heir, donors.map(source => copy lines[source]))
-    if not @kept.has(id) or setting != heir { edits[id].stated[setting.key] = setting }
+    if not @kept.has(id) or setting != heir { edits[id].stated[key] = line_for(setting) }
   }
 
   for id, setting in lines {
