@@ -21,7 +21,8 @@ pub data Edits {
 pub fn Edits.is_empty(self) -> Bool { @stated.is_empty() and @removed.is_empty() }
 
 pub fn Edits.apply(self, original: Document) -> Text {
-  var lines = List<Text>(), written = Set<Str>(), follows_removal = false
+  var lines = List<Text>(), written = Set<Str>()
+  var follows_removal = false  // whether a line was removed, and none has been kept since
   for item in original.items {
     match item {
       :loose(line) => {
@@ -31,21 +32,24 @@ pub fn Edits.apply(self, original: Document) -> Text {
         follows_removal = false
       }
       :setting(setting) => {
-        follows_removal = @removed.has(setting.key)
-        if @unused.has(setting.key) and (follows_removal or @stated.has(setting.key)) {
+        is_removed = @removed.has(setting.key)
+        if @unused.has(setting.key) and (is_removed or @stated.has(setting.key)) {
           leave_comments(edit lines, setting)
         }
 
         if @stated.get(setting.key) is some(replacement) {
           add_line(edit lines, replacement)
           written.add(setting.key)
-        } else if not follows_removal {
+        } else if not is_removed {
           add_line(edit lines, line_for(setting))
         }
+
+        follows_removal = is_removed
       }
     }
   }
 
+  // Removing the last paragraph would leave a gap at the end.
   while follows_removal and not lines.is_empty() and ends_with_gap(lines) { _ = lines.pop() }
 
   added = @stated.keys().filter(key => not written.has(key))
