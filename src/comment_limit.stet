@@ -1,9 +1,8 @@
 // Refuses a run that would multiply a long block of comments.
-import system
 import ./document { Setting }
 import ./edits { with_comments_of }
 import ./handover { Handover, Lines }
-import ./tree { PlaceId, Tree }
+import ./tree { PlaceId, Tree, byte_order }
 
 // A line that has more than `max_comment_lines` above it may give its comments to at most
 // `max_comment_copies` other lines.
@@ -36,8 +35,7 @@ pub fn Overruns.gather(edit self, key: Str, lines: Lines, handover: Handover) {
 
 // If there are any, this fails with the first, by byte order of path and then by line.
 pub fn Overruns.refuse_any(self, tree: Tree) {
-  first =
-    @keys_by_place.keys().min_by(id => system.raw_name_bytes(tree.places[id].file)) else return
+  first = @keys_by_place.keys().min_by(id => byte_order(tree.places[id].file)) else return
   place = tree.places[first]
   line_number =
     place.document.first_line_of(@keys_by_place[first]) else panic("these keys came from this file")

@@ -5,7 +5,7 @@ import system
 import unicode
 import ./audit { NewUnset }
 import ./hoist { Tally }
-import ./tree { Files }
+import ./tree { Files, byte_order }
 
 // A row for each setting that saves lines, with the largest saving first, and then the total.
 pub fn savings(tallies: Map<Text, Tally>, changed_files: Int, is_written: Bool) -> Text {
@@ -42,7 +42,7 @@ pub fn new_unsets(lines: [NewUnset]) -> Text {
   if lines.is_empty() { return "" }
 
   var text = "\nNew unset lines:\n"
-  for line in lines.sorted_by(row => (system.raw_name_bytes(row.file), row.key[..])) {
+  for line in lines.sorted_by(row => (byte_order(row.file), row.key[..])) {
     text.add("{printf.replace_control_chars(line.file)}: {line.key}\n")
   }
 
@@ -60,7 +60,7 @@ pub fn deletions(deleted: Files, is_written: Bool) -> Text {
   if deleted.is_empty() { return "" }
 
   var text = if is_written { "\nDeleted files:\n" } else { "\nFiles to delete:\n" }
-  for file in deleted.keys().sorted_by(name => system.raw_name_bytes(name)) {
+  for file in deleted.keys().sorted_by(name => byte_order(name)) {
     text.add("{printf.replace_control_chars(file)}\n")
   }
 
@@ -77,6 +77,9 @@ test "deleted files go in byte order, with one row for each" {
 // A unified diff of the changed and the deleted files, whose names are relative to the folder.
 pub fn changes(files: Files, changed: Files, deleted: Files) -> List<u8> {
   var patch = List<u8>()
+
+  // Unlike the lists above, this goes by text and not by `byte_order`. The two only differ for
+  // names that aren't UTF-8.
   for name in Set.of(changed.keys() + deleted.keys()).keys().sorted() {
     is_deleted = deleted.has(name)
     if is_deleted and files.get(name) == "" { continue }

@@ -7,6 +7,10 @@ pub const extension = ".conf"
 // Each file's text, by its name in the folder, such as us/nyc/jfk.conf.
 pub type Files = Map<Text, Text>
 
+// The key that sorts paths by the bytes that they have on the disk. Sorting their text differs for
+// a name that isn't UTF-8, since each stray byte is held as a character near the end of Unicode.
+pub fn byte_order(path: Str) -> List<u8> { system.raw_name_bytes(path) }
+
 pub type Level = country | city | zone
 
 // A position in `Tree.places`.
@@ -80,7 +84,7 @@ pub fn first_files_below(files: Files) -> Map<Text, Text> {
   claim every parent, file in result { files.has(file) and is_below(file, parent) }
 
   var first = Map<Text, Text>()
-  for file in files.keys().sorted_by(name => system.raw_name_bytes(name)) {
+  for file in files.keys().sorted_by(name => byte_order(name)) {
     var place: Str = file
     while place.find_last('/') is some(slash) {
       invariant file.starts_with(place)
