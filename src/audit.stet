@@ -213,6 +213,8 @@ fn check_comments_followed(
   edit handed_on: Set<HandedOn>,
   edit stranded: Stranded,
 ) {
+  if not before.has_comments_on(key) { return }
+
   for distance, source in before.sources(key) {
     wanted = source.comments.get(key) else continue
     var heirs = now.stating(key)

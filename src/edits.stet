@@ -38,10 +38,10 @@ pub fn Edits.apply(self, original: Document) -> Text {
         }
 
         if @stated.get(setting.key) is some(replacement) {
-          add_line(edit lines, replacement)
+          add_line(edit lines, replacement.comments, replacement.text)
           written.add(setting.key)
         } else if not is_removed {
-          add_line(edit lines, line_for(setting))
+          add_line(edit lines, setting.comments, setting.statement + setting.remark)
         }
 
         follows_removal = is_removed
@@ -52,9 +52,10 @@ pub fn Edits.apply(self, original: Document) -> Text {
   // Removing the last paragraph would leave a gap at the end.
   while follows_removal and not lines.is_empty() and ends_with_gap(lines) { _ = lines.pop() }
 
-  added = @stated.keys().filter(key => not written.has(key))
-  for key in added.sorted_by(new_key => @stated[new_key].goes_last) {
-    add_at_end(edit lines, @stated[key])
+  for is_last_round in [false, true] {
+    for key, line in @stated {
+      if line.goes_last == is_last_round and not written.has(key) { add_at_end(edit lines, line) }
+    }
   }
 
   var text: Text = if original.has_byte_order_mark { byte_order_mark } else { "" }
@@ -70,12 +71,12 @@ fn add_at_end(edit lines: List<Text>, line: NewLine) {
     if is_comment(lines[lines.size - 1]) or not line.comments.is_empty() { lines.push("") }
   }
 
-  add_line(edit lines, line)
+  add_line(edit lines, line.comments, line.text)
 }
 
-fn add_line(edit lines: List<Text>, take line: NewLine) {
-  for comment in line.comments { lines.push(comment) }
-  lines.push(take line.text)
+fn add_line(edit lines: List<Text>, comments: [Str], take text: Text) {
+  for comment in comments { lines.push(comment) }
+  lines.push(text)
 }
 
 // Keeps a deleted line's comments, says what they were about, and parts them from the next line.

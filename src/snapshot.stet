@@ -117,6 +117,10 @@ pub fn Lineage.value(self, key: Str) -> Str? {
   none
 }
 
+pub fn Lineage.has_comments_on(self, key: Str) -> Bool {
+  @files.any(file => file.comments.has(key))
+}
+
 // The files that state the key. The first gives the zone its value.
 pub fn Lineage.stating(self, key: Str) -> List<read Stated> {
   @files.filter(file => file.values.has(key))
